@@ -1,0 +1,68 @@
+// Two vessels that hold their courses and speeds. Distances are in nautical miles.
+import ./compass { Direction }
+import ./rules { Meeting }
+import ./vessels { Vessel }
+
+pub data Vector { east: F64, north: F64 }
+
+// We start at the origin, and she starts at `start`.
+pub data Encounter { own: Vessel, other: Vessel, wind: Direction, start: Vector }
+
+// When and how near the vessels pass. `second` is negative if that's already over.
+pub data Approach { second: F64, miles: F64 }
+
+pub fn Vector.toward(direction: Direction, length: F64) -> Vector {
+  angle = (F64(direction) / 10.0).to_radians()
+  Vector { east: length * angle.sin(), north: length * angle.cos() }
+}
+
+pub fn Vector.plus(self, other: Vector) -> Vector {
+  Vector { east: @east + other.east, north: @north + other.north }
+}
+
+pub fn Vector.minus(self, other: Vector) -> Vector { @plus(other.times(-1.0)) }
+
+pub fn Vector.times(self, factor: F64) -> Vector {
+  Vector { east: @east * factor, north: @north * factor }
+}
+
+pub fn Vector.dot(self, other: Vector) -> F64 { @east * other.east + @north * other.north }
+
+pub fn Vector.length(self) -> F64 { @east.hypot(@north) }
+
+pub fn Vector.direction(self) -> Direction {
+  tenths = (@east.atan2(@north).to_degrees() * 10.0).round()
+  compass.direction(tenths.to_int() else panic("positions are finite"))
+}
+
+// In knots.
+pub fn velocity(vessel: Vessel) -> Vector { Vector.toward(vessel.heading, F64(vessel.knots)) }
+
+pub fn Encounter.own_position(self, second: F64) -> Vector { velocity(@own).times(second / 3600.0) }
+
+pub fn Encounter.other_position(self, second: F64) -> Vector {
+  @start.plus(velocity(@other).times(second / 3600.0))
+}
+
+// Where she lies from us.
+fn Encounter.separation(self, second: F64) -> Vector {
+  @other_position(second).minus(@own_position(second))
+}
+
+pub fn Encounter.range(self, second: Int) -> F64 { @separation(F64(second)).length() }
+
+pub fn Encounter.bearing(self, second: Int) -> Direction { @separation(F64(second)).direction() }
+
+pub fn Encounter.meeting(self, bearing: Direction) -> Meeting {
+  Meeting { own: @own, other: @other, wind: @wind, bearing }
+}
+
+// Returns none if the vessels have the same course and speed.
+pub fn Encounter.closest_approach(self) -> Approach? {
+  relative = velocity(@other).minus(velocity(@own))
+  speed_squared = relative.dot(relative)
+  if speed_squared == 0.0 { return none }
+
+  second = -3600.0 * @start.dot(relative) / speed_squared
+  Approach { second, miles: @separation(second).length() }
+}
