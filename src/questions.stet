@@ -1,0 +1,145 @@
+// Decides whether an encounter makes a fair question, and throws out those that are borderline.
+import ./compass { Direction, Offset, turn }
+import ./lights { Lamp, sidelight_arc }
+import ./motion { Approach, Encounter }
+import ./rules { Meeting, Ruling }
+import ./vessels { Kind, Vessel }
+
+// Times are in seconds at sea, from when her lights are first seen.
+pub const last_second = 240
+pub type Second = Int where 0 <= it <= last_second
+
+// By this time, a bearing has either moved clearly or it isn't going to.
+pub const settling_time = 120
+
+// In tenths of a degree, like the other angles here.
+const max_steady_change = 10
+const min_clear_change = 50
+const margin = 100
+
+// In miles. Rule 22 has every light of a 12 m vessel show for at least 2 miles.
+const max_range = 2.0
+const min_range = 0.25
+const max_collision_distance = 0.03
+
+// An encounter that takes longer than this to come to a head hardly seems to close.
+const max_seconds_to_approach = 1200.0
+
+// What can be told about her from her lights.
+pub type Identity = known(Kind) | unknown
+
+pub type Question {
+  pub readonly encounter: Encounter,
+  pub readonly approach: Approach,
+  pub readonly ruling: Ruling,
+  bearings: List<Direction>,  // one for each second
+}
+  claim @bearings.size == last_second + 1
+  claim every second in 0..@bearings.size {
+    is_fair(@encounter.meeting(@bearings[second]), @bearings[0], second, @ruling)
+  }
+
+// Returns none if the encounter is borderline, or the rules don't settle it.
+pub fn Question.of(encounter: Encounter) -> Question? {
+  approach = try encounter.closest_approach()
+  if not 0.0 < approach.second <= max_seconds_to_approach { return none }
+
+  ruling: Ruling = if approach.miles <= max_collision_distance {
+    try encounter.meeting(encounter.bearing(0)).ruling()
+  } else if approach.miles >= safe_distance(encounter.other) {
+    :no_risk
+  } else {
+    return none
+  }
+
+  var bearings = List<Direction>()
+  for second in 0..last_second + 1 {
+    if not min_range <= encounter.range(second) <= max_range { return none }
+    bearings.push(encounter.bearing(second))
+  }
+
+  for second in 0..bearings.size {
+    if not is_fair(encounter.meeting(bearings[second]), bearings[0], second, ruling) { return none }
+  }
+
+  Question { encounter, approach, ruling, bearings }
+}
+
+pub fn Question.meeting(self, second: Second) -> Meeting { @encounter.meeting(@bearings[second]) }
+
+pub fn Question.lamps(self, second: Second) -> List<Lamp> {
+  lights.visible(@encounter.other, @meeting(second).aspect())
+}
+
+pub fn Question.identity(self, second: Second) -> Identity { identity(@meeting(second)) }
+
+// Once she has turned her stern to us, it's right either to remember her or to say that the light
+// alone doesn't tell.
+pub fn Question.accepts(self, answer: Identity, second: Second) -> Bool {
+  answer == @identity(0) or answer == @identity(second)
+}
+
+// Rule 7(d)(ii): there can be a risk although the bearing changes, at close range or with a very
+// large vessel.
+fn safe_distance(other: Vessel) -> F64 {
+  if other.class is :ship { 1.0 } else { 0.5 }
+}
+
+fn identity(meeting: Meeting) -> Identity {
+  has_all_round_lights = meeting.other.class is :schooner | :trawler | :longliner | :disabled
+  is_seen_from_astern = meeting.aspect().abs() > sidelight_arc
+  if is_seen_from_astern and not has_all_round_lights { return :unknown }
+  :known(meeting.other.kind())
+}
+
+// Whether the question is still fair at this second, when she was first seen on `first_bearing`.
+fn is_fair(meeting: Meeting, first_bearing: Direction, second: Int, ruling: Ruling) -> Bool {
+  if not can_sail(meeting.own, meeting.wind) or not can_sail(meeting.other, meeting.wind) {
+    return false
+  }
+
+  // "Unknown" mustn't turn into a wrong answer just as the trainee gives it.
+  first = Meeting { ..meeting, bearing: first_bearing }
+  if identity(first) is :unknown and identity(meeting) is not :unknown { return false }
+
+  change = turn(first_bearing, meeting.bearing).abs()
+  if ruling is :no_risk { return second < settling_time or change >= min_clear_change }
+  change <= max_steady_change and meeting.ruling() == ruling and is_clear_cut(meeting, ruling)
+}
+
+// Nobody sails much closer than 45° to the wind, and on a dead run the tack is anyone's guess.
+fn can_sail(vessel: Vessel, wind: Direction) -> Bool {
+  vessel.kind() is not :sailing or 450 <= turn(vessel.heading, wind).abs() <= 1650
+}
+
+fn is_clear_cut(meeting: Meeting, ruling: Ruling) -> Bool {
+  bearing = meeting.relative_bearing()
+  aspect = meeting.aspect()
+  if is_near(bearing, sidelight_arc) { return false }
+  if meeting.other.is_making_way() and is_near(aspect, sidelight_arc) { return false }
+
+  match ruling {
+    :both_turn => bearing.abs() <= 20 and aspect.abs() <= 15
+    :we_give_way(reason) | :she_gives_way(reason) => match reason {
+      :overtaking | :less_hampered => true
+      // Rule 14(c) makes any doubt a head-on situation, so a crossing stays well clear of one.
+      :crossing => bearing.abs() >= 150 and aspect.abs() >= 150
+      :port_tack => shows_her_tack(meeting)
+      :windward => shows_her_tack(meeting) and not is_near(turn(meeting.wind, meeting.bearing), 900)
+    }
+    :no_risk => true
+  }
+}
+
+// Whether an angle is too close to call against a limit on either side.
+fn is_near(angle: Offset, limit: Int) -> Bool { (angle.abs() - limit).abs() < margin }
+
+// A sidelight only gives her heading to within 112.5°. This is true if all of those headings that
+// can be sailed are on one tack, so that the doubt of Rule 12(a)(iii) never arises.
+fn shows_her_tack(meeting: Meeting) -> Bool {
+  aspect = meeting.aspect()
+  half_arc = sidelight_arc / 2
+  to_us = compass.reciprocal(meeting.bearing)
+  middle_heading = compass.direction(if aspect > 0 { to_us - half_arc } else { to_us + half_arc })
+  aspect.abs() >= margin and 300 <= turn(middle_heading, meeting.wind).abs() <= 1150
+}

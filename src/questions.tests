@@ -1,0 +1,79 @@
+import ./motion { Vector }
+import ./vessels { Class }
+
+fn vessel(class: Class, degrees: Int, knots: u8) -> Vessel {
+  Vessel { class, heading: compass.direction(degrees * 10), knots }
+}
+
+// Places her so that, after ten minutes, she's `miles_north` of us. The wind is from the north.
+fn encounter(own: Vessel, other: Vessel, miles_north: F64 = 0.0) -> Encounter {
+  closing = motion.velocity(own).minus(motion.velocity(other))
+  start = closing.times(1.0 / 6.0).plus(Vector { east: 0.0, north: miles_north })
+  Encounter { own, other, wind: 0, start }
+}
+
+fn ruling(own: Vessel, other: Vessel, miles_north: F64 = 0.0) -> Ruling? {
+  Question.of(encounter(own, other, miles_north))?.ruling
+}
+
+const eastbound = vessel(:motor_boat, 90, 5)
+
+test "the ruling follows from how near they pass, and a near miss is thrown out" {
+  expect ruling(eastbound, vessel(:motor_boat, 270, 5)) == :both_turn
+  expect ruling(eastbound, vessel(:motor_boat, 270, 5), 0.3) is none
+  expect ruling(eastbound, vessel(:motor_boat, 270, 5), 0.8) == :no_risk
+}
+
+test "a ship has to pass a mile off" {
+  expect ruling(eastbound, vessel(:ship, 270, 5), 0.8) is none
+  expect ruling(eastbound, vessel(:ship, 270, 5), 1.05) == :no_risk
+}
+
+test "between head-on and crossing is thrown out" {
+  expect ruling(eastbound, vessel(:motor_boat, each(250, 260, 280, 290), 5)) is none
+  expect ruling(eastbound, vessel(:motor_boat, 310, 5)) == :we_give_way(:crossing)
+}
+
+test "between crossing and overtaking is thrown out" {
+  expect ruling(eastbound, vessel(:ship, 60, 12)) == :she_gives_way(:overtaking)
+  expect ruling(eastbound, vessel(:ship, 45, 12)) is none
+  expect ruling(eastbound, vessel(:ship, 25, 12)) == :we_give_way(:crossing)
+}
+
+test "a vessel that's out of sight, or that's drawing away, is thrown out" {
+  expect ruling(eastbound, vessel(:ship, 270, 15)) is none
+  closing = encounter(eastbound, vessel(:motor_boat, 270, 5))
+  expect Question.of(Encounter { ..closing, start: closing.start.times(-0.3) }) is none
+}
+
+test "a yacht that's head to wind or on a dead run is thrown out" {
+  expect ruling(eastbound, vessel(:yacht, each(10, 180), 5)) is none
+  expect ruling(eastbound, vessel(:yacht, 300, 5)) == :we_give_way(:less_hampered)
+}
+
+test "a yacht whose lights don't give her tack away is thrown out" {
+  expect ruling(vessel(:yacht, 45, 5), vessel(:yacht, 315, 5)) == :we_give_way(:port_tack)
+  expect ruling(vessel(:yacht, 45, 5), vessel(:yacht, 200, 5)) is none
+}
+
+test "a lone stern light can't be identified, even by a lucky guess" {
+  overtaking = encounter(vessel(:yacht, 90, 8), vessel(:motor_boat, 90, 4))
+  question = Question.of(overtaking) else panic("it's fair")
+  expect question.ruling == :we_give_way(:overtaking)
+  expect question.accepts(:unknown, 0) and not question.accepts(:known(:power), 0)
+}
+
+test "a vessel that has turned her stern to us can be remembered or called unknown" {
+  passing = Encounter {
+    own: vessel(:motor_boat, 0, 5),
+    other: vessel(:motor_boat, 270, 14),
+    wind: 0,
+    start: Vector { east: 0.3, north: 1.0 },
+  }
+
+  question = Question.of(passing) else panic("it's fair")
+  expect question.lamps(0) == [:masthead, :port] and question.lamps(last_second) == [:stern]
+  expect question.accepts(:known(:power), each(0, last_second))
+  expect question.accepts(:unknown, last_second) and not question.accepts(:unknown, 0)
+  expect not question.accepts(:known(:sailing), last_second)
+}
