@@ -93,7 +93,7 @@ fn identity(meeting: Meeting) -> Identity {
 }
 
 // Whether the question is still fair at this second, when she was first seen on `first_bearing`.
-fn is_fair(meeting: Meeting, first_bearing: Direction, second: Int, ruling: Ruling) -> Bool {
+pub fn is_fair(meeting: Meeting, first_bearing: Direction, second: Int, ruling: Ruling) -> Bool {
   if not can_sail(meeting.own, meeting.wind) or not can_sail(meeting.other, meeting.wind) {
     return false
   }
@@ -108,7 +108,7 @@ fn is_fair(meeting: Meeting, first_bearing: Direction, second: Int, ruling: Ruli
 }
 
 // Nobody sails much closer than 45° to the wind, and on a dead run the tack is anyone's guess.
-fn can_sail(vessel: Vessel, wind: Direction) -> Bool {
+pub fn can_sail(vessel: Vessel, wind: Direction) -> Bool {
   vessel.kind() is not :sailing or 450 <= turn(vessel.heading, wind).abs() <= 1650
 }
 
@@ -136,7 +136,7 @@ fn is_near(angle: Offset, limit: Int) -> Bool { (angle.abs() - limit).abs() < ma
 
 // A sidelight only gives her heading to within 112.5°. This is true if all of those headings that
 // can be sailed are on one tack, so that the doubt of Rule 12(a)(iii) never arises.
-fn shows_her_tack(meeting: Meeting) -> Bool {
+pub fn shows_her_tack(meeting: Meeting) -> Bool {
   aspect = meeting.aspect()
   half_arc = sidelight_arc / 2
   to_us = compass.reciprocal(meeting.bearing)
