@@ -1,0 +1,103 @@
+// The situations that are practiced, and the making of a question for one of them.
+import random { Rng }
+import ./compass { direction }
+import ./motion { Encounter, Vector, velocity }
+import ./questions { Question }
+import ./rules { Ruling }
+import ./vessels { Class, Kind, Vessel }
+
+// These names are in the progress file.
+pub table Situation     | title: Str {
+  head_on               | "Head-on under power"
+  crossing_to_starboard | "Crossing, she's to starboard"
+  crossing_to_port      | "Crossing, she's to port"
+  overtaking            | "Overtaking under engine"
+  overtaking_under_sail | "Overtaking under sail"
+  overtaken             | "Being overtaken"
+  overtaken_by_sail     | "Being overtaken by sail"
+  power_meets_sail      | "Under power, meeting sail"
+  sail_meets_power      | "Under sail, meeting power"
+  meeting_fishing       | "Meeting a vessel fishing"
+  while_fishing         | "Being met while fishing"
+  meeting_disabled      | "Meeting not under command"
+  opposite_tacks        | "Sailing, opposite tacks"
+  same_tack             | "Sailing, same tack"
+  clear_of_power        | "Clear of power"
+  clear_of_sail         | "Clear of sail"
+  clear_of_fishing      | "Clear of a vessel fishing"
+  clear_of_disabled     | "Clear of not under command"
+}
+
+table classify(ruling: Ruling, own: Kind, other: Kind) -> Situation {
+  :both_turn                     | _                         | _                  => :head_on
+  :we_give_way(:crossing)        | _                         | _                  => :crossing_to_starboard
+  :she_gives_way(:crossing)      | _                         | _                  => :crossing_to_port
+  :we_give_way(:overtaking)      | :sailing                  | _                  => :overtaking_under_sail
+  :we_give_way(:overtaking)      | _                         | _                  => :overtaking
+  :she_gives_way(:overtaking)    | _                         | :sailing           => :overtaken_by_sail
+  :she_gives_way(:overtaking)    | _                         | _                  => :overtaken
+  :we_give_way(:less_hampered)   | _                         | :sailing           => :power_meets_sail
+  :we_give_way(:less_hampered)   | _                         | :fishing           => :meeting_fishing
+  :we_give_way(:less_hampered)   | _                         | _                  => :meeting_disabled
+  :she_gives_way(:less_hampered) | :sailing                  | _                  => :sail_meets_power
+  :she_gives_way(:less_hampered) | _                         | _                  => :while_fishing
+  :we_give_way(:port_tack) or :she_gives_way(:port_tack) | _ | _                  => :opposite_tacks
+  :we_give_way(:windward) or :she_gives_way(:windward) | _   | _                  => :same_tack
+  :no_risk                       | _                         | :power             => :clear_of_power
+  :no_risk                       | _                         | :sailing           => :clear_of_sail
+  :no_risk                       | _                         | :fishing           => :clear_of_fishing
+  :no_risk                       | _                         | :not_under_command => :clear_of_disabled
+}
+
+pub fn Situation.of(question: Question) -> Situation {
+  classify(question.ruling, question.encounter.own.kind(), question.encounter.other.kind())
+}
+
+const own_classes: List<Class> = [:motor_boat, :motor_boat, :yacht, :yacht, :trawler]
+
+// Tries random encounters until one is a fair question about this situation. Her class is drawn by
+// `class_weights`, which has a positive weight for each of `Class.all`.
+pub fn make_question(situation: Situation, class_weights: [F64], edit rng: Rng) -> Question {
+  require class_weights.size == Class.all.size
+
+  loop {
+    own = random_vessel(rng.choice(own_classes) else panic("there are classes"), edit rng)
+    her_class = Class.all[rng.weighted(class_weights) else panic("the weights are positive")]
+    encounter = propose(own, random_vessel(her_class, edit rng), edit rng)
+    if Question.of(encounter) is some(question) and Situation.of(question) == situation {
+      return question
+    }
+  }
+}
+
+table speed_range(class: Class) -> (Int, Int) {
+  :motor_boat         => (4, 12)
+  :ship               => (9, 15)
+  :yacht or :schooner => (3, 9)
+  :trawler            => (2, 5)
+  :longliner          => (0, 3)
+  :disabled           => (0, 3)
+}
+
+fn random_vessel(class: Class, edit rng: Rng) -> Vessel {
+  (slowest, fastest) = speed_range(class)
+  Vessel {
+    class,
+    heading: direction(rng.below(360) * 10),
+    knots: u8(rng.between(slowest, fastest)),
+  }
+}
+
+// Starts her on a collision course, or some way off it. This needn't be careful, since
+// `Question.of` works the ruling out afresh and refuses what's borderline.
+fn propose(own: Vessel, take other: Vessel, edit rng: Rng) -> Encounter {
+  // Reciprocal courses would hardly ever come up by chance.
+  if rng.chance(0.12) {
+    other.heading = direction(own.heading + 1800 + rng.between(-1, 1) * 10)
+  }
+
+  collision_bearing = velocity(own).minus(velocity(other)).direction()
+  offset = if rng.chance(0.75) { rng.between(-5, 5) } else { rng.between(-700, 700) }
+  start = Vector.toward(direction(collision_bearing + offset), 0.6 + 1.4 * rng.float())
+  Encounter { own, other, wind: direction(rng.below(72) * 50), start }
+}
