@@ -1,0 +1,78 @@
+// How the trainee has done so far, which decides what they meet next.
+import json { Json }
+import random { Rng }
+import ./questions { Question }
+import ./situations { Situation }
+import ./vessels { Class }
+
+const max_owed = 4
+
+type Owed = Int where 0 <= it <= max_owed
+
+// `owed` is how many right answers it will take to live down the misses.
+pub data Record { right: Size = 0, missed: Size = 0, owed: Owed = 0 }
+
+pub data Outcome {
+  situation: Situation,
+  class: Class,
+  is_identity_right: Bool,
+  is_verdict_right: Bool,
+}
+
+pub data Progress {
+  situations: Map<Situation, Record> = Map(),
+  classes: Map<Class, Record> = Map(),
+}
+
+pub Progress is Json
+
+pub fn Outcome.is_right(self) -> Bool { @is_identity_right and @is_verdict_right }
+
+pub fn Record.asked(self) -> Int { @right + @missed }
+
+// How likely this is to come up, against 1 for something that's mastered.
+pub fn Record.weight(self) -> Int {
+  claim result >= 1
+
+  if @owed == 0 and @right == 0 { 2 } else { 1 + 2 * @owed }
+}
+
+fn Record.after(self, is_right: Bool) -> Record {
+  if is_right {
+    Record { ..self, right: @right + 1, owed: max(@owed - 1, 0) }
+  } else {
+    Record { ..self, missed: @missed + 1, owed: min(@owed + 2, max_owed) }
+  }
+}
+
+pub fn Progress.of_situation(self, situation: Situation) -> Record {
+  @situations.get(situation) else Record {}
+}
+
+pub fn Progress.of_class(self, class: Class) -> Record { @classes.get(class) else Record {} }
+
+pub fn Progress.add(edit self, outcome: Outcome) {
+  // A miss raises the situation's weight to at least 5 and up to 9. A right answer never raises it.
+  spec before = (old self).of_situation(outcome.situation).weight()
+  claim if outcome.is_right() {
+    @of_situation(outcome.situation).weight() <= before
+  } else {
+    @of_situation(outcome.situation).weight() >= min(max(before + 1, 5), 9)
+  }
+
+  claim every other: Situation {
+    if other != outcome.situation { @of_situation(other) == (old self).of_situation(other) }
+  }
+
+  claim if not outcome.is_identity_right { @of_class(outcome.class).weight() >= 5 }
+
+  @situations[outcome.situation] = @of_situation(outcome.situation).after(outcome.is_right())
+  @classes[outcome.class] = @of_class(outcome.class).after(outcome.is_identity_right)
+}
+
+pub fn Progress.next_question(self, edit rng: Rng) -> Question {
+  weights = Situation.all.map(situation => F64(@of_situation(situation).weight()))
+  situation = Situation.all[rng.weighted(weights) else panic("the weights are positive")]
+  class_weights = Class.all.map(class => F64(@of_class(class).weight()))
+  situations.make_question(situation, class_weights, edit rng)
+}
