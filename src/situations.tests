@@ -1,11 +1,7 @@
 import ./lights { Lamp }
 import ./questions { last_second }
+import ./samples { sample }
 import ./trainee
-
-fn sample(situation: Situation, seed: Int) -> Question {
-  var rng = random.new(seed)
-  make_question(situation, List.filled(Class.all.size, 1.0), edit rng)
-}
 
 // Rule 21 by vectors, with none of the program's angles. Returns none within 0.1° of an arc's end.
 fn should_show(encounter: Encounter, lamp: Lamp, second: Int) -> Bool? {

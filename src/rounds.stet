@@ -1,0 +1,61 @@
+// One vessel, from when her lights are first seen until the trainee gives a verdict.
+import ./progress { Outcome }
+import ./questions { Identity, Question, Second, last_second, settling_time }
+import ./rules { Verdict }
+import ./situations { Situation }
+
+pub data Identification { answer: Identity, second: Second }
+
+// What the trainee has to do next.
+pub type Step = identify | wait | take_bearing | give_verdict
+
+pub type Round {
+  pub readonly question: Question,
+  pub readonly second: Second = 0,
+  // When each bearing was taken. The lookout takes the first, so there's always one to compare
+  // with.
+  pub readonly bearings: List<Second> = [0],
+  pub readonly identification: Identification? = none,
+}
+
+pub data Grade { identification: Identification, verdict: Verdict, outcome: Outcome }
+
+pub fn Round.new(take question: Question) -> Round { Round { question } }
+
+// The clock stops while the vessels are still well apart, so nobody runs out of time.
+pub fn Round.advance(edit self, seconds: Second) { @second = min(@second + seconds, last_second) }
+
+pub fn Round.take_bearing(edit self) {
+  if @bearings.last() != @second { @bearings.push(@second) }
+}
+
+pub fn Round.identify(edit self, answer: Identity) {
+  @identification = Identification { answer, second: @second }
+}
+
+pub fn Round.next_step(self) -> Step {
+  if @identification is none { return :identify }
+  if @bearings.any(second => second >= settling_time) { return :give_verdict }
+  if @second < settling_time { :wait } else { :take_bearing }
+}
+
+// Returns none if it's too soon for a verdict.
+pub fn Round.grade(self, verdict: Verdict) -> Grade? {
+  // Nothing is graded before the trainee has a bearing that's late enough to answer from.
+  claim (result is not none)
+    == (@identification is not none and @bearings.any(second => second >= 120))
+  claim if result is some(grade) {
+    grade.outcome.is_verdict_right == (verdict == @question.ruling.verdict())
+  }
+
+  if @next_step() is not :give_verdict { return none }
+  identification = try @identification
+  outcome = Outcome {
+    situation: Situation.of(@question),
+    class: @question.encounter.other.class,
+    is_identity_right: @question.accepts(identification.answer, identification.second),
+    is_verdict_right: verdict == @question.ruling.verdict(),
+  }
+
+  Grade { identification, verdict, outcome }
+}
