@@ -13,7 +13,7 @@ pub data Meeting { own: Vessel, other: Vessel, wind: Direction, bearing: Directi
 pub table Verdict | title: Str {
   we_give_way     | "We give way"
   she_gives_way   | "She gives way"
-  both_turn       | "Both turn to starboard"
+  both_turn       | "Both turn"
   no_risk         | "No risk"
 }
 

@@ -1,0 +1,108 @@
+// The screen for standing watch: the view from the helm, with our own vessel and the questions
+// below.
+import extra/term_ui as ui
+import extra/tui { Run, Style }
+import ./app { App }
+import ./compass { three_figures }
+import ./controls { is_pressed, line, offer }
+import ./helm
+import ./questions { Identity, Second, last_second, settling_time }
+import ./rounds { Round }
+import ./rules { Verdict }
+import ./theme
+import ./words
+
+// Each beat is a second at sea.
+const beat = 100ms
+
+const max_bearings_shown = 3
+
+table IdentityKey | key: Char | title: Str          | identity: Identity {
+  power           | 'p'       | "Power"             | :known(:power)
+  sail            | 's'       | "Sail"              | :known(:sailing)
+  fishing         | 'f'       | "Fishing"           | :known(:fishing)
+  disabled        | 'n'       | "Not under command" | :known(:not_under_command)
+  unknown         | 'u'       | "Unknown"           | :unknown
+}
+
+table verdict_key(verdict: Verdict) -> Char {
+  :we_give_way   => '1'
+  :she_gives_way => '2'
+  :both_turn     => '3'
+  :no_risk       => '4'
+}
+
+pub fn show(edit app: App) {
+  ui.canvas((edit frame) => helm.draw(edit frame, app.round))
+  ui.column(padding: (1, 0), () => {
+    own_vessel(app.round)
+    bearing_log(app.round)
+    identity_choices(edit app.round)
+    verdict_choices(edit app)
+    ui.label(prompt(app.round), style: theme.strong)
+  })
+
+  if is_pressed('b') { app.round.take_bearing() }
+  if is_pressed('w') { app.round.advance(60) }
+  if app.round.second < last_second and ui.every("sea", beat) { app.round.advance(1) }
+}
+
+fn heading(title: Str) -> List<Run> { [Run { text: title.pad_end(9), style: theme.muted }] }
+
+fn own_vessel(round: Round) {
+  encounter = round.question.encounter
+  kind = Run { text: encounter.own.kind().title.upper_ascii(), style: theme.strong }
+  line(heading("We are") + [kind, Run { text: ", {words.own_vessel(encounter)}" }])
+}
+
+// The first bearing always stays, since it's the one to compare with.
+fn bearing_log(round: Round) {
+  shown = round.bearings[..1] + round.bearings[1..].last_items(max_bearings_shown - 1)
+  latest = round.question.meeting(shown[shown.size - 1])
+  place = Run { text: words.whereabouts(latest.relative_bearing()) }
+  line(heading("Bearings") + shown.flat_map(second => bearing_entry(round, second)) + [place])
+}
+
+fn bearing_entry(round: Round, second: Second) -> List<Run> {
+  bearing = three_figures(round.question.meeting(second).bearing)
+  [
+    Run { text: "{words.minutes_and_seconds(second)} ", style: theme.muted },
+    Run { text: "{bearing}   ", style: theme.strong },
+  ]
+}
+
+fn identity_choices(edit round: Round) {
+  var runs = heading("She is")
+  for choice in IdentityKey.all {
+    if is_pressed(choice.key) { round.identify(choice.identity) }
+    is_chosen = round.identification?.answer == choice.identity
+    style = if is_chosen { Style { ..theme.accent, reverse: true } } else { theme.plain }
+    runs += offer("{choice.key.upper_ascii()}", choice.title, style)
+  }
+
+  line(runs)
+}
+
+fn verdict_choices(edit app: App) {
+  var runs = heading("Verdict")
+  style = if app.round.next_step() is :give_verdict { theme.plain } else { theme.faint }
+  for verdict in Verdict.all {
+    if ui.is_pressed(:char(verdict_key(verdict))) { app.give_verdict(verdict) }
+    runs += offer("{verdict_key(verdict)}", verdict.title, style)
+  }
+
+  line(runs)
+}
+
+fn prompt(round: Round) -> Text {
+  task: Text = match round.next_step() {
+    :identify => "Lights, and closing. What is she?"
+    :wait =>
+      "Watch her until {words.minutes_and_seconds(settling_time)}, then take another bearing."
+    :take_bearing => "Press B for a bearing. Has it changed?"
+    :give_verdict => "What's your verdict?"
+  }
+
+  note = if round.second == last_second { " The clock is held for you." } else { "" }
+  words.minutes_and_seconds(round.second).pad_end(9) + task + note
+}

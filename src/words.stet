@@ -1,0 +1,40 @@
+// A sailor's words for the things on the screen.
+import ./compass { Offset, three_figures }
+import ./motion { Encounter }
+import ./questions { Identity }
+import ./rules { Tack }
+
+pub fn minutes_and_seconds(seconds: Int) -> Text { "{seconds / 60}:{(seconds % 60).zero_pad(2)}" }
+
+pub fn own_vessel(encounter: Encounter) -> Text {
+  own = encounter.own
+  course = "heading {three_figures(own.heading)} at {own.knots} kn"
+  wind = "wind from {three_figures(encounter.wind)}"
+  tack: Tack = rules.tack(own.heading, encounter.wind)
+  if own.kind() is :sailing { "{course}, {wind}, {tack} tack" } else { "{course}, {wind}" }
+}
+
+// Says where something lies from our bow.
+pub fn whereabouts(offset: Offset) -> Text {
+  degrees = (offset.abs() + 5) / 10
+  side = if offset > 0 { "starboard" } else { "port" }
+  match degrees {
+    0..=2 => "dead ahead"
+    3..=87 => "{degrees}° on the {side} bow"
+    88..=92 => "on the {side} beam"
+    93..=177 => "{degrees - 90}° abaft the {side} beam"
+    else => "dead astern"
+  }
+}
+
+pub fn identity(of: Identity) -> Str {
+  match of {
+    :known(kind) => kind.title
+    :unknown => "unknown"
+  }
+}
+
+expect minutes_and_seconds(125) == "2:05"
+expect whereabouts(-20) == "dead ahead" and whereabouts(454) == "45° on the starboard bow"
+expect whereabouts(-900) == "on the port beam" and whereabouts(1800) == "dead astern"
+expect whereabouts(-1300) == "40° abaft the port beam"
