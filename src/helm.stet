@@ -4,6 +4,7 @@ import ./compass { Direction, direction, turn }
 import ./lights { Lamp }
 import ./plots { Plot, Point, nearest }
 import ./rounds { Round }
+import ./rules { Meeting }
 import ./theme
 
 // In tenths of a degree.
@@ -117,21 +118,29 @@ fn draw_compass(edit frame: Frame, camera: Camera, first_bearing: Direction) {
   frame.put(camera.column(first_bearing), 1, "▾", theme.muted)
 }
 
+// How far a lamp appears to the right of her middle.
+fn across(lamp: Lamp, meeting: Meeting) -> F64 {
+  place = mounting(lamp)
+  aspect = (F64(meeting.aspect()) / 10.0).to_radians()
+  length = if meeting.other.class is :ship { 1.25 } else { 1.0 }
+  place.forward * length * aspect.sin() - place.to_starboard * aspect.cos()
+}
+
 // She's magnified, as if through binoculars, and her lights spread out as she comes nearer.
 fn draw_lights(edit frame: Frame, camera: Camera, round: Round) {
   question = round.question
   meeting = question.meeting(round.second)
-  aspect = (F64(meeting.aspect()) / 10.0).to_radians()
   nearness = (0.6 + 0.7 / question.encounter.range(round.second)) * F64(camera.horizon) / 10.0
   width = min(nearness, F64(camera.columns) / 40.0).max_ignoring_nan(1.0)
   height = min(nearness, F64(camera.horizon - 3) / top_level).max_ignoring_nan(1.0)
-  length = if meeting.other.class is :ship { 1.25 } else { 1.0 }
+  lamps = question.lamps(round.second)
+  offsets = lamps.map(lamp => nearest(across(lamp, meeting) * width))
 
-  for lamp in question.lamps(round.second) {
-    place = mounting(lamp)
-    across = place.forward * length * aspect.sin() - place.to_starboard * aspect.cos()
-    column = camera.column(meeting.bearing) + nearest(across * width)
-    row = camera.horizon - 1 - nearest(place.level * height)
+  // The lights are centered on her bearing, or a lone sidelight would seem to drift as she grew.
+  middle = offsets.sum() / offsets.size
+  for index, lamp in lamps {
+    column = camera.column(meeting.bearing) + offsets[index] - middle
+    row = camera.horizon - 1 - nearest(mounting(lamp).level * height)
     style = Style { color: theme.lamp_color(lamp.color), background: glow(lamp.color), bold: true }
     frame.put(column - 1, row, " ● ", style)
   }

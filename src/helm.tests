@@ -45,3 +45,12 @@ test "the view looks aft at a vessel that's overtaking us" {
   text = drawn(Round.new(sample(:overtaken, each(0..6))), (80, 17)).text()
   expect text.contains("QUARTER") and not text.contains("BOW")
 }
+
+test "a lone light on a steady bearing stays under the pointer as she closes" {
+  var round = Round.new(sample(:power_meets_sail, each(0..8)))
+  round.advance(each(0, 240))
+  frame = drawn(round, (80, 17))
+  [light] = spots(frame) else return
+  pointer = frame.text().lines()[1].char_list().find('▾') else panic("there's a pointer")
+  expect (light.column - pointer).abs() <= 1
+}
