@@ -3,6 +3,7 @@ import extra/term_ui as ui
 import extra/tui { Run }
 import ./app { App }
 import ./controls { is_pressed, line, offer }
+import ./review
 import ./theme
 import ./watch
 
@@ -19,9 +20,7 @@ pub fn show(edit app: App) {
 
     title_bar(app)
     keys = if app.grade is some(grade) {
-      ui.label(if grade.outcome.is_right() { "Right" } else { "Wrong" })
-      ui.spacer()
-      if ui.is_pressed(:enter) { app.next_round() }
+      review.show(edit app, grade)
       offer("Enter", "next vessel")
     } else {
       watch.show(edit app)

@@ -80,3 +80,11 @@ test "any keys can be pressed on a screen of any size" (columns: u8, rows: u8, c
     _ = bridge.render()
   }
 }
+
+test "the review marks each answer, and gives the right one" {
+  var bridge = Bridge.new(1)
+  expect bridge.app.round.question.ruling == :we_give_way(:port_tack)
+  screen = bridge.press("pwwb1")
+  expect screen.contains("Wrong. You said: power-driven.") and screen.contains("She is sailing.")
+  expect screen.contains("Right. We give way.") and screen.contains("0 of 1 right")
+}
