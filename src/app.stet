@@ -8,6 +8,8 @@ pub type App {
   pub round: Round,
   // The round's grade, once it has one.
   pub readonly grade: Grade? = none,
+  // How many beats of the replay have been shown.
+  pub replay_beat: Size = 0,
   pub readonly progress: Progress,
   // These count the rounds since the program started.
   pub readonly graded_count: Size = 0,
@@ -29,6 +31,7 @@ pub fn App.give_verdict(edit self, verdict: Verdict) {
   @graded_count += 1
   if grade.outcome.is_right() { @right_count += 1 }
   @grade = grade
+  @replay_beat = 0
 }
 
 pub fn App.next_round(edit self) {

@@ -1,17 +1,30 @@
-// The screen after a verdict, which marks the answers and explains them.
+// The screen after a verdict, which replays the encounter and explains the answers.
 import extra/term_ui as ui
 import extra/tui { Run }
 import ./app { App }
+import ./chart
+import ./controls { is_pressed }
 import ./explanations
 import ./rounds { Grade, Round }
 import ./theme
 import ./words
 
+const beat = 100ms
+const replay_beats = 50
+
 pub fn show(edit app: App, grade: Grade) {
-  ui.row(height: :fill, padding: (1, 0), () => {
+  ui.row(height: :fill, gap: 1, padding: (1, 0), () => {
+    ui.panel("If both hold on", width: :percent(48), border_style: theme.muted, () => {
+      ui.canvas(
+        (edit frame) => chart.draw(edit frame, app.round, F64(app.replay_beat) / F64(replay_beats))
+      )
+    })
+
     ui.scroll("explanation", () => explanation(app.round, grade))
   })
 
+  if app.replay_beat < replay_beats and ui.every("replay", beat) { app.replay_beat += 1 }
+  if is_pressed('r') { app.replay_beat = 0 }
   if ui.is_pressed(:enter) { app.next_round() }
 }
 
@@ -19,18 +32,28 @@ fn explanation(round: Round, grade: Grade) {
   question = round.question
   answer = grade.identification.answer
   identity = if grade.outcome.is_identity_right { answer } else { question.identity(0) }
-  mark(grade.outcome.is_identity_right, "She is {words.identity(identity)}", words.identity(answer))
-  ui.text(explanations.her_lights(question))
+  truth: Text = if identity is :unknown {
+    "Her type can't be known"
+  } else {
+    "She is {words.identity(identity)}"
+  }
+
+  ui.label("")
+  mark(grade.outcome.is_identity_right, truth, words.identity(answer))
+  paragraph(explanations.her_lights(question))
   ui.label("")
   mark(
     grade.outcome.is_verdict_right,
     question.ruling.verdict().title,
     grade.verdict.title.lower_ascii(),
   )
-  ui.text(explanations.risk(question, round.bearings[round.bearings.size - 1]))
+  paragraph(explanations.risk(question, round.last_bearing()))
   ui.label("")
-  ui.text(explanations.duty(question))
+  paragraph(explanations.duty(question))
 }
+
+// A rule's number stays on the same line as the word.
+fn paragraph(text: Str) { ui.text(text.replace("Rule ", "Rule\u{a0}")) }
 
 // This says right or wrong in words, since color alone wouldn't do for everyone.
 fn mark(is_right: Bool, truth: Str, answer: Str) {

@@ -26,8 +26,13 @@ pub fn Round.new(take question: Question) -> Round { Round { question } }
 pub fn Round.advance(edit self, seconds: Second) { @second = min(@second + seconds, last_second) }
 
 pub fn Round.take_bearing(edit self) {
-  if @bearings.last() != @second { @bearings.push(@second) }
+  if @last_bearing() != @second { @bearings.push(@second) }
 }
+
+pub fn Round.last_bearing(self) -> Second { @bearings.last() else panic("there's the lookout's") }
+
+// The latest two, and the first, since that's the one to compare with.
+pub fn Round.shown_bearings(self) -> List<Second> { @bearings[..1] + @bearings[1..].last_items(2) }
 
 pub fn Round.identify(edit self, answer: Identity) {
   @identification = Identification { answer, second: @second }

@@ -21,7 +21,7 @@ pub fn show(edit app: App) {
     title_bar(app)
     keys = if app.grade is some(grade) {
       review.show(edit app, grade)
-      offer("Enter", "next vessel")
+      offer("Enter", "next") + offer("R", "replay") + offer("↑↓", "scroll")
     } else {
       watch.show(edit app)
       offer("B", "bearing") + offer("W", "wait a minute")

@@ -88,3 +88,11 @@ test "the review marks each answer, and gives the right one" {
   expect screen.contains("Wrong. You said: power-driven.") and screen.contains("She is sailing.")
   expect screen.contains("Right. We give way.") and screen.contains("0 of 1 right")
 }
+
+test "the replay runs for five seconds, and R starts it again" {
+  var bridge = Bridge.new()
+  start = bridge.press("pwwb1")
+  bridge.wait(60)
+  expect bridge.app.replay_beat == 50 and bridge.press("") != start
+  expect bridge.press("r") == start
+}

@@ -15,8 +15,6 @@ import ./words
 // Each beat is a second at sea.
 const beat = 100ms
 
-const max_bearings_shown = 3
-
 table IdentityKey | key: Char | title: Str          | identity: Identity {
   power           | 'p'       | "Power"             | :known(:power)
   sail            | 's'       | "Sail"              | :known(:sailing)
@@ -55,10 +53,9 @@ fn own_vessel(round: Round) {
   line(heading("We are") + [kind, Run { text: ", {words.own_vessel(encounter)}" }])
 }
 
-// The first bearing always stays, since it's the one to compare with.
 fn bearing_log(round: Round) {
-  shown = round.bearings[..1] + round.bearings[1..].last_items(max_bearings_shown - 1)
-  latest = round.question.meeting(shown[shown.size - 1])
+  shown = round.shown_bearings()
+  latest = round.question.meeting(round.last_bearing())
   place = Run { text: words.whereabouts(latest.relative_bearing()) }
   line(heading("Bearings") + shown.flat_map(second => bearing_entry(round, second)) + [place])
 }
