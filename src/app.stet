@@ -3,6 +3,7 @@ import random { Rng }
 import ./progress { Progress }
 import ./rounds { Grade, Round }
 import ./rules { Verdict }
+import ./theme { Marks }
 
 pub type App {
   pub round: Round,
@@ -14,6 +15,8 @@ pub type App {
   // These count the rounds since the program started.
   pub readonly graded_count: Size = 0,
   pub readonly right_count: Size = 0,
+  pub has_color: Bool = true,
+  wants_letters: Bool = false,
   rng: Rng,
 }
 
@@ -22,6 +25,13 @@ pub fn App.new(take progress: Progress, seed: Int) -> App {
   round = Round.new(progress.next_question(edit rng))
   App { round, progress, rng }
 }
+
+// Dots would all look alike on a terminal with no color.
+pub fn App.marks(self) -> Marks {
+  if @wants_letters or not @has_color { :letters } else { :dots }
+}
+
+pub fn App.toggle_letters(edit self) { @wants_letters = not @wants_letters }
 
 // Does nothing if it's too soon for a verdict, or there has already been one.
 pub fn App.give_verdict(edit self, verdict: Verdict) {

@@ -5,7 +5,7 @@ import ./lights { Lamp }
 import ./motion { Vector }
 import ./plots { Plot, Point, nearest }
 import ./rounds { Round }
-import ./theme
+import ./theme { Marks }
 import ./vessels { Vessel }
 import ./words
 
@@ -49,7 +49,7 @@ fn duration(round: Round) -> F64 {
 }
 
 // `part` runs from 0 at the start of the replay to 1 at its end.
-pub fn draw(edit frame: Frame, round: Round, part: F64) {
+pub fn draw(edit frame: Frame, round: Round, part: F64, marks: Marks) {
   encounter = round.question.encounter
   now = duration(round) * part
   end = max(duration(round), round.question.approach.second)
@@ -69,6 +69,7 @@ pub fn draw(edit frame: Frame, round: Round, part: F64) {
   plot_track(edit plot, hers.map(position => projection.point(position)), her_track)
   plot_arcs(edit plot, encounter.other, her)
   plot.paint(edit frame)
+  if marks is :letters { put_arc_letters(edit frame, encounter.other, her) }
 
   if round.question.ruling is not :no_risk {
     put(edit frame, projection.point(ours[2]), "✕", theme.strong)
@@ -96,9 +97,18 @@ fn plot_arcs(edit plot: Plot, vessel: Vessel, center: Point) {
     toward = direction(step * 50)
     for lamp in deck_lamps {
       if lights.shows(vessel, lamp, turn(vessel.heading, toward)) {
-        plot.dot(around(center, toward, arc_radius), theme.on_night(theme.lamp_color(lamp.color)))
+        plot.dot(around(center, toward, arc_radius), theme.lamp_style(lamp.color))
       }
     }
+  }
+}
+
+fn put_arc_letters(edit frame: Frame, vessel: Vessel, center: Point) {
+  middles: List<(Lamp, compass.Offset)> = [(:starboard, 560), (:port, -560), (:stern, 1800)]
+  for (lamp, aspect) in middles {
+    if not lights.shows(vessel, lamp, aspect) { continue }
+    at = around(center, direction(vessel.heading + aspect), arc_radius)
+    put(edit frame, at, lamp.color.letter, theme.lamp_style(lamp.color))
   }
 }
 
@@ -130,9 +140,6 @@ fn put_captions(edit frame: Frame, round: Round, second: Int) {
     encounter.other,
     encounter.meeting(encounter.bearing(second)).aspect(),
   ) {
-    frame.append(" {lamp.color.letter}", Style {
-      ..theme.on_night(theme.lamp_color(lamp.color)),
-      bold: true,
-    })
+    frame.append(" {lamp.color.letter}", theme.lamp_style(lamp.color))
   }
 }

@@ -3,7 +3,7 @@ import ./situations { Situation }
 
 fn drawn(round: Round, part: F64, size: (Int, Int) = (36, 16)) -> Text {
   var frame = Frame.new(size)
-  draw(edit frame, round, part)
+  draw(edit frame, round, part, :letters)
   frame.text()
 }
 

@@ -5,7 +5,7 @@ import ./lights { Lamp }
 import ./plots { Plot, Point, nearest }
 import ./rounds { Round }
 import ./rules { Meeting }
-import ./theme
+import ./theme { Marks }
 
 // In tenths of a degree.
 const field_of_view = 1200
@@ -43,7 +43,7 @@ table glow(color: lights.Color) -> Color {
   :white => :rgb(40, 42, 50)
 }
 
-pub fn draw(edit frame: Frame, round: Round) {
+pub fn draw(edit frame: Frame, round: Round, marks: Marks) {
   camera = Camera {
     facing: facing(round),
     columns: frame.columns,
@@ -53,7 +53,7 @@ pub fn draw(edit frame: Frame, round: Round) {
 
   draw_sky_and_sea(edit frame, camera, round)
   draw_compass(edit frame, camera, round.question.meeting(0).bearing)
-  draw_lights(edit frame, camera, round)
+  draw_lights(edit frame, camera, round, marks)
   draw_deck(edit frame, camera, round.question.encounter.own.heading)
 }
 
@@ -127,7 +127,7 @@ fn across(lamp: Lamp, meeting: Meeting) -> F64 {
 }
 
 // She's magnified, as if through binoculars, and her lights spread out as she comes nearer.
-fn draw_lights(edit frame: Frame, camera: Camera, round: Round) {
+fn draw_lights(edit frame: Frame, camera: Camera, round: Round, marks: Marks) {
   question = round.question
   meeting = question.meeting(round.second)
   nearness = (0.6 + 0.7 / question.encounter.range(round.second)) * F64(camera.horizon) / 10.0
@@ -141,8 +141,8 @@ fn draw_lights(edit frame: Frame, camera: Camera, round: Round) {
   for index, lamp in lamps {
     column = camera.column(meeting.bearing) + offsets[index] - middle
     row = camera.horizon - 1 - nearest(mounting(lamp).level * height)
-    style = Style { color: theme.lamp_color(lamp.color), background: glow(lamp.color), bold: true }
-    frame.put(column - 1, row, " ● ", style)
+    style = Style { ..theme.lamp_style(lamp.color), background: glow(lamp.color) }
+    frame.put(column - 1, row, " {marks.of(lamp.color)} ", style)
   }
 }
 

@@ -5,7 +5,7 @@ data Spot { column: Int, row: Int, color: Color }
 
 fn drawn(round: Round, size: (Int, Int)) -> Frame {
   var frame = Frame.new(size)
-  draw(edit frame, round)
+  draw(edit frame, round, :dots)
   frame
 }
 

@@ -38,6 +38,7 @@ fn run_on_screen(edit app: App) -> ui.Ending {
 fn main() -> u8 {
   options = cli.read<Options>("night-watch") catch e { return cli.report(e) }
   var app = App.new(Progress {}, options.seed else Random.below(1 << 48))
+  app.has_color = terminal.palette(:output) is :ansi16 | :ansi256 | :true_color
   ending = run_on_screen(edit app) catch e {
     return io.report(1, "night-watch: can't use the terminal: {e}")
   }

@@ -15,9 +15,8 @@ const replay_beats = 50
 pub fn show(edit app: App, grade: Grade) {
   ui.row(height: :fill, gap: 1, padding: (1, 0), () => {
     ui.panel("If both hold on", width: :percent(48), border_style: theme.muted, () => {
-      ui.canvas(
-        (edit frame) => chart.draw(edit frame, app.round, F64(app.replay_beat) / F64(replay_beats))
-      )
+      part = F64(app.replay_beat) / F64(replay_beats)
+      ui.canvas((edit frame) => chart.draw(edit frame, app.round, part, app.marks()))
     })
 
     ui.scroll("explanation", () => explanation(app.round, grade))

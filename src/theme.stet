@@ -10,6 +10,20 @@ pub const faint = on_night(:rgb(70, 82, 110))
 pub const accent = Style { ..on_night(:rgb(255, 200, 90)), bold: true }
 pub const strong = Style { ..on_night(:rgb(240, 244, 250)), bold: true }
 
+// How a light is drawn. Letters are for anyone who can't tell the colors apart.
+pub type Marks = dots | letters
+
+pub fn Marks.of(self, color: lights.Color) -> Str {
+  match self {
+    :dots => "●"
+    :letters => color.letter
+  }
+}
+
+pub fn lamp_style(color: lights.Color) -> Style {
+  Style { ..on_night(lamp_color(color)), bold: true }
+}
+
 pub fn on_night(color: Color) -> Style { Style { color, background: night } }
 
 pub table lamp_color(color: lights.Color) -> Color {

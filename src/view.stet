@@ -27,7 +27,9 @@ pub fn show(edit app: App) {
       offer("B", "bearing") + offer("W", "wait a minute")
     }
 
-    ui.row(padding: (1, 0), () => line(keys + offer("Q", "quit")))
+    if app.has_color and is_pressed('c') { app.toggle_letters() }
+    letters = if app.has_color { offer("C", "color letters") } else { [] }
+    ui.row(padding: (1, 0), () => line(keys + letters + offer("Q", "quit")))
   }))
 
   if is_pressed('q') { ui.quit() }

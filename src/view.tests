@@ -96,3 +96,12 @@ test "the replay runs for five seconds, and R starts it again" {
   expect bridge.app.replay_beat == 50 and bridge.press("") != start
   expect bridge.press("r") == start
 }
+
+test "C turns the lights into letters, and back" {
+  var bridge = Bridge.new(1)
+  dots = bridge.press("")
+  letters = bridge.press("c")
+  expect dots.count("●") == 3 and letters.count("●") == 0
+  expect letters.words().filter(word => word is "R" | "G") == ["R", "G", "R"]
+  expect bridge.press("c") == dots
+}

@@ -31,7 +31,7 @@ table verdict_key(verdict: Verdict) -> Char {
 }
 
 pub fn show(edit app: App) {
-  ui.canvas((edit frame) => helm.draw(edit frame, app.round))
+  ui.canvas((edit frame) => helm.draw(edit frame, app.round, app.marks()))
   ui.column(padding: (1, 0), () => {
     own_vessel(app.round)
     bearing_log(app.round)
