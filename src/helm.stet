@@ -37,12 +37,6 @@ table mounting(lamp: Lamp) -> Mounting {
   :stern                                     => Mounting { forward: -4.0, level: 0.0 }
 }
 
-table glow(color: lights.Color) -> Color {
-  :red   => :rgb(52, 10, 20)
-  :green => :rgb(8, 44, 28)
-  :white => :rgb(40, 42, 50)
-}
-
 pub fn draw(edit frame: Frame, round: Round, marks: Marks) {
   camera = Camera {
     facing: facing(round),
@@ -141,8 +135,7 @@ fn draw_lights(edit frame: Frame, camera: Camera, round: Round, marks: Marks) {
   for index, lamp in lamps {
     column = camera.column(meeting.bearing) + offsets[index] - middle
     row = camera.horizon - 1 - nearest(mounting(lamp).level * height)
-    style = Style { ..theme.lamp_style(lamp.color), background: glow(lamp.color) }
-    frame.put(column - 1, row, " {marks.of(lamp.color)} ", style)
+    frame.put(column, row, marks.of(lamp.color), theme.lamp_style(lamp.color))
   }
 }
 
