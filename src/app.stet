@@ -5,7 +5,10 @@ import ./rounds { Grade, Round }
 import ./rules { Verdict }
 import ./theme { Marks }
 
+pub type Page = welcome | on_watch | help | logbook
+
 pub type App {
+  pub page: Page = :welcome,
   pub round: Round,
   // The round's grade, once it has one.
   pub readonly grade: Grade? = none,

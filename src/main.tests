@@ -13,7 +13,7 @@ with Env = FakeEnv.new(),
 test "q quits, and the terminal is put back" {
   // If the q were lost, the program would rightly keep running.
   run_as_written()
-  Stdin.after(1s, "b")
+  Stdin.after(1s, "\r")
   Stdin.after(2s, "q")
   expect main() == 0 and Terminal.mode is :normal
   expect Stdout.out.contains("Bearings")
@@ -42,6 +42,7 @@ test "the lights are letters if the terminal has no color" {
   has_color = each(true, false)
   Env.vars["TERM"] = "xterm-256color"
   if not has_color { Env.vars["NO_COLOR"] = "1" }
-  Stdin.after(1s, "q")
+  Stdin.after(1s, "\r")
+  Stdin.after(2s, "q")
   expect main() == 0 and Stdout.out.contains("●") == has_color
 }

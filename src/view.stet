@@ -3,6 +3,7 @@ import extra/term_ui as ui
 import extra/tui { Run }
 import ./app { App }
 import ./controls { is_pressed, line, offer }
+import ./pages
 import ./review
 import ./theme
 import ./watch
@@ -19,20 +20,48 @@ pub fn show(edit app: App) {
     }
 
     title_bar(app)
-    keys = if app.grade is some(grade) {
-      review.show(edit app, grade)
-      offer("Enter", "next") + offer("R", "replay") + offer("↑↓", "scroll")
-    } else {
-      watch.show(edit app)
-      offer("B", "bearing") + offer("W", "wait a minute")
-    }
-
-    if app.has_color and is_pressed('c') { app.toggle_letters() }
-    letters = if app.has_color { offer("C", "color letters") } else { [] }
-    ui.row(padding: (1, 0), () => line(keys + letters + offer("Q", "quit")))
+    keys = page(edit app) + common_keys(edit app)
+    ui.row(padding: (1, 0), () => line(keys))
   }))
 
   if is_pressed('q') { ui.quit() }
+}
+
+// Shows the page, and returns the keys to offer for it. The clock runs only while on watch.
+fn page(edit app: App) -> List<Run> {
+  match app.page {
+    :on_watch => return on_watch(edit app)
+    :welcome => pages.welcome(app.marks())
+    :help => pages.help(app.marks())
+    :logbook => pages.logbook(app.progress)
+  }
+
+  if ui.is_pressed(:enter) or ui.is_pressed(:escape) { app.page = :on_watch }
+  offer("Enter", "to the helm") + offer("↑↓", "scroll")
+}
+
+fn on_watch(edit app: App) -> List<Run> {
+  if app.grade is some(grade) {
+    review.show(edit app, grade)
+    offer("Enter", "next") + offer("R", "replay") + offer("↑↓", "scroll")
+  } else {
+    watch.show(edit app)
+    offer("B", "bearing") + offer("W", "wait a minute")
+  }
+}
+
+fn common_keys(edit app: App) -> List<Run> {
+  if is_pressed('l') {
+    app.page = if app.page is :logbook { :on_watch } else { :logbook }
+  }
+
+  if ui.is_pressed(:char('?')) {
+    app.page = if app.page is :help { :on_watch } else { :help }
+  }
+
+  if app.has_color and is_pressed('c') { app.toggle_letters() }
+  letters = if app.has_color { offer("C", "color letters") } else { [] }
+  letters + offer("L", "logbook") + offer("?", "help") + offer("Q", "quit")
 }
 
 fn title_bar(app: App) {

@@ -4,9 +4,10 @@ import ./progress { Progress }
 
 type Bridge { app: App, session: ui.Session }
 
+// Goes past the welcome.
 fn Bridge.new(seed: Int = 0, size: (Int, Int) = (80, 24)) -> Bridge {
   var bridge = Bridge { app: App.new(Progress {}, seed), session: ui.Session.new(size) }
-  _ = bridge.render()
+  _ = bridge.press("\r")
   bridge
 }
 
@@ -104,4 +105,27 @@ test "C turns the lights into letters, and back" {
   expect dots.count("●") == 3 and letters.count("●") == 0
   expect letters.words().filter(word => word is "R" | "G") == ["R", "G", "R"]
   expect bridge.press("c") == dots
+}
+
+test "the welcome says that it's a study aid, and offers letters" {
+  var bridge = Bridge { app: App.new(Progress {}, 0), session: ui.Session.new((80, 20)) }
+  screen = bridge.press("")
+  expect screen.contains("This is a study aid") and screen.contains("press C for letters")
+  expect screen.contains("Press Enter to begin") and bridge.press("c").contains("G green")
+}
+
+test "the help and the logbook hold the clock, and lead back to the same vessel" {
+  var bridge = Bridge.new()
+  (key, text) = each(("?", "Rule 13"), ("l", "Head-on under power"))
+  helm = bridge.press("p")
+  expect bridge.press(key).contains(text)
+  bridge.wait(20)
+  expect bridge.press(each("\r", "\x1b", key)) == helm
+}
+
+test "the logbook marks what was missed" {
+  var bridge = Bridge.new(1)
+  screen = bridge.press("swwb2l").words().list().join(" ")
+  expect screen.contains("Sailing, opposite tacks 0/1 *")
+  expect screen.contains("Sailing, red over green 1/1 ") and screen.contains("Trawling -")
 }
