@@ -1,8 +1,8 @@
 // The program's state, and what the trainee can do to it. There are no ports here.
 import random { Rng }
-import ./progress { Progress }
 import ./rounds { Grade, Round }
 import ./rules { Verdict }
+import ./storage { Change, Saved }
 import ./theme { Marks }
 
 pub type Page = welcome | on_watch | help | logbook
@@ -14,33 +14,40 @@ pub type App {
   pub readonly grade: Grade? = none,
   // How many beats of the replay have been shown.
   pub replay_beat: Size = 0,
-  pub readonly progress: Progress,
+  pub readonly saved: Saved,
+  // The changes to `saved` that haven't been written to its file yet.
+  pub unsaved: List<Change> = [],
+  pub warning: Text? = none,
   // These count the rounds since the program started.
   pub readonly graded_count: Size = 0,
   pub readonly right_count: Size = 0,
   pub has_color: Bool = true,
-  wants_letters: Bool = false,
   rng: Rng,
 }
 
-pub fn App.new(take progress: Progress, seed: Int) -> App {
+pub fn App.new(take saved: Saved, seed: Int) -> App {
   var rng = random.new(seed)
-  round = Round.new(progress.next_question(edit rng))
-  App { round, progress, rng }
+  round = Round.new(saved.progress.next_question(edit rng))
+  App { round, saved, rng }
+}
+
+fn App.change(edit self, change: Change) {
+  @saved.apply(change)
+  @unsaved.push(change)
 }
 
 // Dots would all look alike on a terminal with no color.
 pub fn App.marks(self) -> Marks {
-  if @wants_letters or not @has_color { :letters } else { :dots }
+  if @saved.wants_letters or not @has_color { :letters } else { :dots }
 }
 
-pub fn App.toggle_letters(edit self) { @wants_letters = not @wants_letters }
+pub fn App.toggle_letters(edit self) { @change(:wants_letters(not @saved.wants_letters)) }
 
 // Does nothing if it's too soon for a verdict, or there has already been one.
 pub fn App.give_verdict(edit self, verdict: Verdict) {
   if @grade is not none { return }
   grade = @round.grade(verdict) else return
-  @progress.add(grade.outcome)
+  @change(:graded(grade.outcome))
   @graded_count += 1
   if grade.outcome.is_right() { @right_count += 1 }
   @grade = grade
@@ -48,6 +55,6 @@ pub fn App.give_verdict(edit self, verdict: Verdict) {
 }
 
 pub fn App.next_round(edit self) {
-  @round = Round.new(@progress.next_question(edit @rng))
+  @round = Round.new(@saved.progress.next_question(edit @rng))
   @grade = none
 }

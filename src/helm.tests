@@ -27,7 +27,7 @@ fn spots(frame: Frame) -> List<Spot> {
 
 test "every visible light is drawn in its color and its order, and nothing else is" {
   var round = Round.new(sample(each(Situation.all), each(0..3)))
-  size = each((80, 13), (200, 13), (80, 60))
+  size = each((80, 12), (80, 13), (200, 13), (80, 60))
   for _ in 0..=4 {
     expected = round.question.lamps(round.second).map(lamp => theme.lamp_color(lamp.color))
     expect spots(drawn(round, size)).map(spot => spot.color) == expected

@@ -1,9 +1,15 @@
 // These tests run the real main on a fake terminal. Time is simulated, so waiting takes no time.
 import sockets { FakeSignals }
-import system { FakeEnv, FakeLog, FakeStdin, FakeStdout }
+import system { FakeDisk, FakeEnv, FakeLog, FakeStdin, FakeStdout }
 import unix { FakeTerminal }
 
-with Env = FakeEnv.new(),
+const progress_file = "home/.local/state/night-watch/progress.json"
+
+with Env = FakeEnv {
+  vars: Map.of_pairs([("HOME", "home"), ("TERM", "xterm-256color")]),
+  arguments: [],
+},
+  Fs, Disk, FileInfo, FileControl = FakeDisk.new(),
   Log = FakeLog.new(),
   Signals = FakeSignals.new(),
   Stdin = FakeStdin { input: [], stays_open: true },
@@ -40,9 +46,40 @@ test "it says so if there's no terminal" {
 test "the lights are letters if the terminal has no color" {
   run_as_written()
   has_color = each(true, false)
-  Env.vars["TERM"] = "xterm-256color"
   if not has_color { Env.vars["NO_COLOR"] = "1" }
   Stdin.after(1s, "\r")
   Stdin.after(2s, "q")
   expect main() == 0 and Stdout.out.contains("●") == has_color
+}
+
+fn saved_rounds() -> Int {
+  storage.load().progress.situations.values().sum(record => record.asked())
+}
+
+test "answers and the choice of letters are kept for the next watch, however this one ends" {
+  run_as_written()
+  Stdin.after(1s, "\rcpwwb1")
+  Stdin.after(2s, "\rpwwb1" + each("q", "\x03"))
+  _ = main()
+  expect saved_rounds() == 2 and load(0).marks() is :letters
+  expect load(0).saved == storage.load()
+}
+
+test "a damaged progress file is left alone, and the watch goes on" {
+  run_as_written()
+  damaged = each("shopping list", `{"progress":{},"from_a_later_version":1}`)
+  io.make_folders("home/.local/state/night-watch")
+  Fs.files[progress_file] = copy damaged.bytes
+  Stdin.after(1s, "\rpwwb1")
+  Stdin.after(2s, "q")
+  expect main() == 1 and Fs.files[progress_file] == damaged
+  expect Stdout.out.contains("Can't read your progress") and Stdout.out.contains("If both hold on")
+}
+
+test "it says so if the disk is full" {
+  run_as_written()
+  Fs.free_bytes = 0
+  Stdin.after(1s, "\rpwwb1")
+  Stdin.after(2s, "q")
+  expect main() == 1 and Log.lines.any(line => line.contains("wasn't saved"))
 }

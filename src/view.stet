@@ -20,6 +20,7 @@ pub fn show(edit app: App) {
     }
 
     title_bar(app)
+    if app.warning is some(warning) { ui.label(" {warning}", style: theme.accent) }
     keys = page(edit app) + common_keys(edit app)
     ui.row(padding: (1, 0), () => line(keys))
   }))
@@ -33,7 +34,7 @@ fn page(edit app: App) -> List<Run> {
     :on_watch => return on_watch(edit app)
     :welcome => pages.welcome(app.marks())
     :help => pages.help(app.marks())
-    :logbook => pages.logbook(app.progress)
+    :logbook => pages.logbook(app.saved.progress)
   }
 
   if ui.is_pressed(:enter) or ui.is_pressed(:escape) { app.page = :on_watch }

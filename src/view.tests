@@ -1,12 +1,12 @@
 // A Session runs the view with no terminal.
 import extra/tui { Frame }
-import ./progress { Progress }
+import ./storage { Saved }
 
 type Bridge { app: App, session: ui.Session }
 
 // Goes past the welcome.
 fn Bridge.new(seed: Int = 0, size: (Int, Int) = (80, 24)) -> Bridge {
-  var bridge = Bridge { app: App.new(Progress {}, seed), session: ui.Session.new(size) }
+  var bridge = Bridge { app: App.new(Saved {}, seed), session: ui.Session.new(size) }
   _ = bridge.press("\r")
   bridge
 }
@@ -108,7 +108,7 @@ test "C turns the lights into letters, and back" {
 }
 
 test "the welcome says that it's a study aid, and offers letters" {
-  var bridge = Bridge { app: App.new(Progress {}, 0), session: ui.Session.new((80, 20)) }
+  var bridge = Bridge { app: App.new(Saved {}, 0), session: ui.Session.new((80, 20)) }
   screen = bridge.press("")
   expect screen.contains("This is a study aid") and screen.contains("press C for letters")
   expect screen.contains("Press Enter to begin") and bridge.press("c").contains("G green")

@@ -1,0 +1,43 @@
+import sim
+import system { FakeDisk, FakeEnv, FakeLog }
+import tasks
+
+with Env = FakeEnv { vars: Map.of_pairs([("HOME", "home")]), arguments: [] },
+  Fs, Disk, FileInfo, FileControl = FakeDisk.new(),
+  Log = FakeLog.new()
+
+const miss = Change.graded(Outcome {
+  situation: :head_on,
+  class: :ship,
+  is_identity_right: true,
+  is_verdict_right: false,
+})
+
+fn misses() -> Int { load().progress.of_situation(:head_on).missed }
+
+test "progress reads back as it was saved" (changes: List<Change>) {
+  run_as_written()
+  var expected = Saved {}
+  for change in changes { expected.apply(change) }
+  save(changes)
+  expect load() == expected
+}
+
+test "copies that save at the same time keep each other's results" {
+  run_as_written()
+  _ = tasks.map([1, 2, 3], _ => save([miss]))
+  expect misses() == 3
+}
+
+test "a crash or a failing disk never loses what was already saved" {
+  save([miss])
+  simulate(() => sim.with_crashes(() => {
+    Log.line("trying")
+    save([miss]) catch _ { return }
+    Log.line("saved")
+  }))
+
+  Disk.restart(Sim.below(9))
+  expect Log.lines.count(line => line == "saved") <= misses() - 1
+  expect misses() - 1 <= Log.lines.count(line => line == "trying")
+}
