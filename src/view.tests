@@ -1,6 +1,11 @@
 // A Session runs the view with no terminal.
 import extra/tui { Frame }
+import ./compass { Reading }
+import ./lights { Color }
+import ./situations { Situation }
 import ./storage { Saved }
+import ./trainee { Clues }
+import ./vessels { Kind }
 
 type Bridge { app: App, session: ui.Session }
 
@@ -128,4 +133,47 @@ test "the logbook marks what was missed" {
   screen = bridge.press("swwb2l").words().list().join(" ")
   expect screen.contains("Sailing, opposite tacks 0/1 *")
   expect screen.contains("Sailing, red over green 1/1 ") and screen.contains("Trawling -")
+}
+
+// The three-figure directions on the line that starts with this heading.
+fn readings(screen: Str, heading: Str) -> List<Reading> {
+  row = screen.lines().first_where(row => row.trim().starts_with(heading))
+    else panic("no {heading}")
+  figures = row.split_text("°").filter_map(part => part.words().last())
+  figures.filter(word => word.size == 3).filter_map(word => Reading.of(try word.to_int()))
+}
+
+fn read_clues(screen: Str) -> Clues {
+  sky = screen.cut_text("‾").0
+  ours = readings(screen, "We are")
+  bearings = readings(screen, "Bearings")
+  own_kind = Kind.all.first_where(kind => screen.contains("{kind.title.upper_ascii()}, heading"))
+  Clues {
+    own_kind: own_kind else panic("our type isn't shown"),
+    own_heading: ours[0],
+    wind: ours[1],
+    first_bearing: bearings[0],
+    later_bearing: bearings[1],
+    colors: sky.words().filter_map(word => Color.all.filter(color => color.letter == word).first()),
+  }
+}
+
+test "a trainee who reads only the smallest screen, with no color, gets every answer right" {
+  set_time_limit(120s)
+  var bridge = Bridge.new(7, (80, 20))
+  _ = bridge.press("c")
+  for round in 0..200 {
+    clues = read_clues(bridge.press("w".repeat(2 + round % 3) + "b"))
+    identity_key = match trainee.identify(clues.colors) {
+      :known(kind) => kind.title.first_bytes(1)
+      :unknown => "u"
+    }
+
+    screen = bridge.press("{identity_key}{Int(trainee.decide(clues)) + 1}")
+    expect screen.count("✓ Right.") == 2
+    _ = bridge.press("\r")
+  }
+
+  expect bridge.app.right_count == 200
+  expect Situation.all.all(situation => bridge.app.saved.progress.of_situation(situation).right > 0)
 }

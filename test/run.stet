@@ -1,6 +1,5 @@
-// Types into the built program, PROGRAM, on a terminal of its own, and checks what it draws.
-//
-// Keep this to starting, a key or two and quitting. Test whole screens with a ui.Session.
+// Types into the built program, PROGRAM, on a terminal of its own, and checks what it draws and
+// saves.
 import exec
 import net
 import settings
@@ -15,28 +14,40 @@ fn wait_for(terminal: net.Conn, edit screen: tui.Pane, text: Str) {
   }
 }
 
-fn main() {
+// Runs the program once. Each step is the text to wait for, and then the keys to type.
+fn play(steps: [(Str, Str)]) {
   program = settings.program("PROGRAM") else panic("PROGRAM isn't set")
   options = exec.Start {
     input: :terminal,
     output: :terminal,
     rows: 24,
+    settings: [exec.EnvVar { name: "XDG_STATE_HOME", value: "state" }],
     columns: 80,
     input_permit: exec.any_input(),
   }
 
-  // To pass arguments, write "{program} ARG" in place of `program`.
   :started(child) = exec.start(program, options) else panic("it didn't start")
   terminal = Exec.stream(child, :input) else panic("it has no terminal")
   var screen = tui.Pane.new(80, 24, 0)
-  wait_for(terminal, edit screen, "You have the watch")
-  terminal.add("\r".bytes)
-  wait_for(terminal, edit screen, "What is she?")
-  terminal.add("p".bytes)
-  wait_for(terminal, edit screen, "take another bearing")
-  terminal.add("q".bytes)
+  for (text, keys) in steps {
+    wait_for(terminal, edit screen, text)
+    terminal.add(keys.bytes)
+  }
 
   // Read to the end, since it can't end while the terminal's buffer is full.
   while tasks.limit_waits(10s, () => terminal.next()) is not none {}
   if not exec.wait_for_end(child) is :exited(0) { panic("it didn't end cleanly") }
+}
+
+fn main() {
+  play([
+    ("You have the watch", "\r"),
+    ("What is she?", "p"),
+    ("take another bearing", "wwb"),
+    ("What's your verdict?", "4"),
+    ("If both hold on", "q"),
+  ])
+
+  // The next watch has that round in its logbook.
+  play([("You have the watch", "l"), ("/1", "q")])
 }
