@@ -16,3 +16,23 @@
 4. With a risk of collision, the two vessels are never both told to stand on.
 5. I can answer every graded question from the screen, even if I can't tell red from green.
 6. What I get wrong comes back more often, and nothing stops coming back.
+
+## Other rules
+- The lookout takes the first bearing, at 0:00. The log shows that one and the latest two.
+- There's a risk if the vessels would pass within 0.03 miles, and her bearing then moves 1° at most.
+- There's no risk if they pass half a mile apart, or a mile for a ship, and her bearing has moved 5°
+  by 2:00. Anything between that and a collision is thrown out.
+- She's closing when first seen, and stays between a quarter of a mile and 2 miles off until 4:00.
+- A collision course within 10° of the overtaking limit is thrown out. So is one between two
+  power-driven vessels that's neither within 2° of head-on nor at least 15° off both bows.
+- Two sailing vessels meet under Rule 12 only if her sidelight and the wind give away her tack.
+  Nobody sails within 45° of the wind, or within 15° of a dead run.
+- If she showed what she is and then turned her stern to us, her type and "Unknown" are both right.
+- The identification can be changed until the verdict is given. A round is right only if both are.
+- Her lights are magnified. The view turns by itself to keep her in sight, even astern.
+- The replay shows both vessels holding on. What each should do is only told in words.
+- Situations and classes of lights are drawn by weight: 2 if it's new, 1 if it's mastered, and 5
+  after a miss, up to 9. Two right answers live down one miss.
+- The clock stops on the help and the logbook, and while the terminal is too small.
+- If progress can't be read or saved, the watch goes on with a warning, a damaged file is left as
+  it is, and the program exits with 1.
