@@ -33,6 +33,7 @@ pub fn Record.asked(self) -> Int { @right + @missed }
 // How likely this is to come up, against 1 for something that's mastered.
 pub fn Record.weight(self) -> Int {
   claim result >= 1
+  claim if @right > 0 and @owed == 0 { result == 1 }
 
   if @owed == 0 and @right == 0 { 2 } else { 1 + 2 * @owed }
 }

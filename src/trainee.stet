@@ -110,7 +110,7 @@ pub proof fn clues_give_the_verdict(question: Question, second: Second) {
 }
 
 spec fn true_side(vessel: Vessel, aspect: Offset) -> Side {
-  if not lights.is_lit(vessel, :stern) { return :stopped }
+  if vessel.knots == 0 and vessel.class is :trawler | :longliner | :disabled { return :stopped }
   if aspect.abs() > 1125 { return :stern }
   if aspect.abs() <= 20 { :bow } else if aspect < 0 { :port } else { :starboard }
 }
