@@ -38,9 +38,20 @@ pub type Question {
   claim every second in 0..@bearings.size {
     is_fair(@encounter.meeting(@bearings[second]), @bearings[0], second, @ruling)
   }
+  claim every second in 0..@bearings.size { @bearings[second] == @encounter.bearing(second) }
+  // The figures below are from NOTES.md, so that changing one of the constants breaks a claim.
+  claim every second in 0..=240 { 0.25 <= @encounter.range(second) <= 2.0 }
+  claim identical(@encounter.closest_approach(), some(@approach)) and @approach.second > 0.0
+  claim if @ruling is :no_risk {
+    @approach.miles >= if @encounter.other.class is :ship { 1.0 } else { 0.5 }
+  } else {
+    @approach.miles <= 0.03
+  }
 
 // Returns none if the encounter is borderline, or the rules don't settle it.
 pub fn Question.of(encounter: Encounter) -> Question? {
+  claim if result is some(question) { identical(question.encounter, encounter) }
+
   approach = try encounter.closest_approach()
   if not 0.0 < approach.second <= max_seconds_to_approach { return none }
 
@@ -65,7 +76,12 @@ pub fn Question.of(encounter: Encounter) -> Question? {
   Question { encounter, approach, ruling, bearings }
 }
 
-pub fn Question.meeting(self, second: Second) -> Meeting { @encounter.meeting(@bearings[second]) }
+pub fn Question.meeting(self, second: Second) -> Meeting {
+  claim result.own == @encounter.own and result.other == @encounter.other
+  claim result.wind == @encounter.wind and result.bearing == @encounter.bearing(second)
+
+  @encounter.meeting(@bearings[second])
+}
 
 pub fn Question.lamps(self, second: Second) -> List<Lamp> {
   lights.visible(@encounter.other, @meeting(second).aspect())

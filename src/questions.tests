@@ -29,6 +29,25 @@ test "a ship has to pass a mile off" {
   expect ruling(eastbound, vessel(:ship, 270, 5), 1.05) == :no_risk
 }
 
+// She starts this many miles ahead of us and to port, and heads the other way. The two close by two
+// thirds of a mile in the four minutes.
+fn ruling_from(class: Class, ahead: F64, to_port: F64 = 0.0) -> Ruling? {
+  start = Vector { east: ahead, north: to_port }
+  Question.of(Encounter { own: eastbound, other: vessel(class, 270, 5), wind: 0, start })?.ruling
+}
+
+test "a collision is within 0.03 miles, and a clear pass is half a mile off, or one for a ship" {
+  expect ruling_from(:yacht, 1.8, 0.029) == :we_give_way(:less_hampered)
+  expect ruling_from(:yacht, 1.8, 0.031) is none
+  expect ruling_from(:yacht, 1.0, 0.49) is none and ruling_from(:yacht, 1.0, 0.51) == :no_risk
+  expect ruling_from(:ship, 1.0, 0.99) is none and ruling_from(:ship, 1.0, 1.01) == :no_risk
+}
+
+test "she stays between a quarter of a mile and 2 miles off" {
+  expect ruling_from(:motor_boat, each(0.92, 1.99)) == :both_turn
+  expect ruling_from(:motor_boat, each(0.91, 2.01)) is none
+}
+
 test "between head-on and crossing is thrown out" {
   expect ruling(eastbound, vessel(:motor_boat, each(250, 260, 280, 290), 5)) is none
   expect ruling(eastbound, vessel(:motor_boat, 310, 5)) == :we_give_way(:crossing)
