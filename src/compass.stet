@@ -12,6 +12,8 @@ pub type Reading = Int where 0 <= it < 360
 pub fn direction(tenths: Int) -> Direction { tenths.floor_mod(3600) }
 
 pub fn reciprocal(of: Direction) -> Direction {
+  claim (result - of).abs() == 1800
+
   if of < 1800 { of + 1800 } else { of - 1800 }
 }
 

@@ -159,3 +159,57 @@ pub fn shows_her_tack(meeting: Meeting) -> Bool {
   middle_heading = compass.direction(if aspect > 0 { to_us - half_arc } else { to_us + half_arc })
   aspect.abs() >= margin and 300 <= turn(middle_heading, meeting.wind).abs() <= 1150
 }
+
+// The lemmas below give the margins in the figures of NOTES.md. `Question`'s own claim calls
+// `is_fair`, and so would still hold if that were loosened.
+
+// As the log shows them, in whole degrees, a steady bearing can't be taken for one that's moving.
+pub proof fn bearings_are_steady_or_clearly_moving(question: Question, second: Second) {
+  spec first = compass.reading(question.meeting(0).bearing)
+  spec later = compass.reading(question.meeting(second).bearing)
+  spec change = turn(first * 10, later * 10).abs()
+  claim if question.ruling is not :no_risk { change <= 10 }
+  claim if question.ruling is :no_risk and second >= 120 { change >= 50 }
+}
+
+pub proof fn borderline_meetings_are_never_asked(question: Question, second: Second) {
+  spec meeting = question.meeting(second)
+  spec bearing = meeting.relative_bearing().abs()
+  spec aspect = meeting.aspect().abs()
+  claim every vessel in [meeting.own, meeting.other] {
+    if vessel.kind() is :sailing { 450 <= turn(vessel.heading, meeting.wind).abs() <= 1650 }
+  }
+
+  claim if question.ruling is not :no_risk { meeting.ruling() == question.ruling }
+  claim if question.ruling is not :no_risk {
+    not 1025 < bearing < 1225 and not (meeting.other.knots > 0 and 1025 < aspect < 1225)
+  }
+
+  claim if question.ruling is :both_turn { bearing <= 20 and aspect <= 20 }
+  claim if question.ruling is :we_give_way(:crossing) | :she_gives_way(:crossing) {
+    bearing >= 150 and aspect >= 150
+  }
+
+  claim if question.ruling is :we_give_way(:windward) | :she_gives_way(:windward) {
+    not 800 < turn(meeting.wind, meeting.bearing).abs() < 1000
+  }
+}
+
+// Under Rule 12 we see one sidelight, and any heading that could show it to us is on the same tack.
+pub proof fn her_tack_is_never_in_doubt(question: Question, second: Second, heading: Direction) {
+  require question.ruling is :we_give_way(:port_tack | :windward)
+    | :she_gives_way(:port_tack | :windward)
+
+  spec meeting = question.meeting(second)
+  spec imagined = Meeting { ..meeting, other: Vessel { ..meeting.other, heading } }
+  spec shows_same_side = if meeting.aspect() > 0 {
+    0 <= imagined.aspect() <= 1125
+  } else {
+    -1125 <= imagined.aspect() <= 0
+  }
+
+  claim 20 < meeting.aspect().abs() <= 1125
+  claim if shows_same_side and 450 <= turn(heading, meeting.wind).abs() <= 1650 {
+    rules.tack(heading, meeting.wind) == rules.tack(meeting.other.heading, meeting.wind)
+  }
+}

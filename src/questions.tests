@@ -43,6 +43,11 @@ test "a collision is within 0.03 miles, and a clear pass is half a mile off, or 
   expect ruling_from(:ship, 1.0, 0.99) is none and ruling_from(:ship, 1.0, 1.01) == :no_risk
 }
 
+test "a clear pass is thrown out unless her bearing has moved 5° by 2:00" {
+  expect ruling_from(:yacht, 1.4, 0.51) == :no_risk  // 5.5°
+  expect ruling_from(:yacht, 1.5, 0.51) is none      // 4.8°
+}
+
 test "she stays between a quarter of a mile and 2 miles off" {
   expect ruling_from(:motor_boat, each(0.92, 1.99)) == :both_turn
   expect ruling_from(:motor_boat, each(0.91, 2.01)) is none

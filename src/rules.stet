@@ -135,3 +135,50 @@ pub proof fn helpless_vessel_is_never_relied_on(meeting: Meeting) {
 
   claim meeting.ruling() is none or meeting.ruling() is some(:we_give_way(_))
 }
+
+// Rule 18, written out: whether a vessel of the first kind keeps out of the way of the second.
+spec fn must_avoid(kind: Kind, other: Kind) -> Bool {
+  match kind {
+    :power => other is :sailing | :fishing | :not_under_command
+    :sailing => other is :fishing | :not_under_command
+    :fishing => other is :not_under_command
+    :not_under_command => false
+  }
+}
+
+spec fn has_wind_to_port(vessel: Vessel, wind: Direction) -> Bool {
+  not 0 < (wind - vessel.heading).floor_mod(3600) <= 1800
+}
+
+// The rule that's cited is one that applies. By `both_helms_agree`, that goes for her too.
+pub proof fn reason_is_true(meeting: Meeting, reason: Reason) {
+  require meeting.ruling() == :we_give_way(reason)
+
+  spec own = meeting.own
+  spec other = meeting.other
+  spec is_overtaking = other.knots > 0 and meeting.aspect().abs() > 1125
+  spec are_under_sail = own.kind() is :sailing and other.kind() is :sailing
+  spec are_we_on_port = has_wind_to_port(own, meeting.wind)
+  spec is_she_on_port = has_wind_to_port(other, meeting.wind)
+
+  // A vessel that's being overtaken is never the one to give way.
+  claim meeting.relative_bearing().abs() <= 1125
+  claim (reason is :overtaking) == is_overtaking
+  claim match reason {
+    :overtaking => true
+    :less_hampered => must_avoid(own.kind(), other.kind())
+    :crossing => own.kind() is :power and other.kind() is :power and meeting.relative_bearing() > 0
+    :port_tack => are_under_sail and are_we_on_port and not is_she_on_port
+    :windward => are_under_sail
+      and are_we_on_port == is_she_on_port
+      and 900 < (meeting.bearing - meeting.wind).floor_mod(3600) < 2700
+  }
+}
+
+pub proof fn both_turn_only_head_on_under_power(meeting: Meeting) {
+  require meeting.own.knots > 0 and meeting.other.knots > 0
+
+  spec are_under_power = meeting.own.kind() is :power and meeting.other.kind() is :power
+  claim (meeting.ruling() == :both_turn)
+    == (are_under_power and meeting.relative_bearing().abs() <= 60 and meeting.aspect().abs() <= 60)
+}
