@@ -17,6 +17,8 @@ pub type Round {
   pub readonly bearings: List<Second> = [0],
   pub readonly identification: Identification? = none,
 }
+  claim @bearings.size > 0 and @bearings[0] == 0
+  claim every second in @bearings { second <= @bearings[@bearings.size - 1] <= @second }
 
 pub data Grade { identification: Identification, verdict: Verdict, outcome: Outcome }
 
@@ -32,9 +34,15 @@ pub fn Round.take_bearing(edit self) {
 pub fn Round.last_bearing(self) -> Second { @bearings.last() else panic("there's the lookout's") }
 
 // The latest two, and the first, since that's the one to compare with.
-pub fn Round.shown_bearings(self) -> List<Second> { @bearings[..1] + @bearings[1..].last_items(2) }
+pub fn Round.shown_bearings(self) -> List<Second> {
+  claim result.first() == 0 and result.last() == @last_bearing()
+
+  @bearings[..1] + @bearings[1..].last_items(2)
+}
 
 pub fn Round.identify(edit self, answer: Identity) {
+  claim @identification == Identification { answer, second: @second }
+
   @identification = Identification { answer, second: @second }
 }
 
@@ -51,6 +59,18 @@ pub fn Round.grade(self, verdict: Verdict) -> Grade? {
     == (@identification is not none and @bearings.any(second => second >= 120))
   claim if result is some(grade) {
     grade.outcome.is_verdict_right == (verdict == @question.ruling.verdict())
+  }
+
+  claim if result is some(grade) and @identification is some(given) {
+    grade.outcome.is_identity_right == @question.accepts(given.answer, given.second)
+  }
+
+  // The review repeats the answers that were given, and the logbook files them under this vessel.
+  claim if result is some(grade) {
+    grade.verdict == verdict
+      and grade.identification == @identification
+      and grade.outcome.situation == Situation.of(@question)
+      and grade.outcome.class == @question.encounter.other.class
   }
 
   if @next_step() is not :give_verdict { return none }

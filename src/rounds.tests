@@ -42,3 +42,20 @@ test "the clock stops at four minutes, and a bearing there is logged once" {
 
   expect round.second == 240 and round.bearings == [0, 120, 240]
 }
+
+test "the last identification counts, and is judged by the lights that showed when it was given" {
+  passes = List.filled_by(40, seed => sample(:clear_of_power, seed))
+  question = passes.first_where(pass => pass.lamps(0).size > 1 and pass.lamps(240) == [:stern])
+    else panic("some turn their sterns to us")
+  var round = Round.new(question)
+  round.identify(:unknown)
+  round.advance(240)
+  round.take_bearing()
+  expect round.grade(:no_risk)?.outcome.is_identity_right == false
+
+  round.identify(each(Identity.unknown, Identity.known(:power)))
+  expect round.grade(:no_risk)?.outcome.is_identity_right == true
+
+  round.identify(:known(:sailing))
+  expect round.grade(:no_risk)?.outcome.is_identity_right == false
+}

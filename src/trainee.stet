@@ -3,6 +3,7 @@
 import ./compass { Direction, Offset, Reading, reading, turn }
 import ./lights { Color }
 import ./questions { Identity, Question, Second }
+import ./rounds { Round }
 import ./rules { Meeting, Ruling, Verdict }
 import ./vessels { Class, Kind, Vessel }
 
@@ -91,6 +92,30 @@ pub proof fn lights_give_the_identity(question: Question, second: Second) {
   claim question.accepts(identify(clues(question, second).colors), second)
 
   colors_are_read_rightly(question.encounter.other, question.meeting(second).aspect())
+}
+
+// Nothing is accepted but her true type, if she showed it, and "Unknown" for a lone white light.
+pub proof fn wrong_identity_is_refused(question: Question, answer: Identity, second: Second) {
+  claim question.accepts(answer, second) == match answer {
+    :known(kind) =>
+      kind == question.encounter.other.kind() and clues(question, 0).colors != [:white]
+    :unknown => clues(question, second).colors == [:white]
+  }
+
+  colors_are_read_rightly(question.encounter.other, question.meeting(0).aspect())
+  colors_are_read_rightly(question.encounter.other, question.meeting(second).aspect())
+}
+
+// Whenever a round is graded, the first and last bearings in its log settle the verdict. The model
+// trainee's is marked right, and the other three are marked wrong.
+pub proof fn grade_follows_from_the_log(round: Round, verdict: Verdict) {
+  claim if round.grade(verdict) is some(grade) {
+    round.shown_bearings().last() is some(second)
+      and second >= 120
+      and grade.outcome.is_verdict_right == (verdict == decide(clues(round.question, second)))
+  }
+
+  if round.last_bearing() >= 120 { clues_give_the_verdict(round.question, round.last_bearing()) }
 }
 
 pub proof fn clues_give_the_verdict(question: Question, second: Second) {
