@@ -38,6 +38,8 @@ fn App.change(edit self, change: Change) {
 
 // Dots would all look alike on a terminal with no color.
 pub fn App.marks(self) -> Marks {
+  claim if not @has_color { result is :letters }
+
   if @saved.wants_letters or not @has_color { :letters } else { :dots }
 }
 
@@ -45,6 +47,18 @@ pub fn App.toggle_letters(edit self) { @change(:wants_letters(not @saved.wants_l
 
 // Does nothing if it's too soon for a verdict, or there has already been one.
 pub fn App.give_verdict(edit self, verdict: Verdict) {
+  // A round counts once, and a miss is both remembered and queued for the file.
+  claim if (old @grade) is none and (old @round).grade(verdict) is some(given) {
+    @grade == given
+      and @graded_count == old @graded_count + 1
+      and @right_count == old @right_count + (if given.outcome.is_right() { 1 } else { 0 })
+      and @unsaved == old @unsaved + [Change.graded(given.outcome)]
+      and (given.outcome.is_right()
+        or @saved.progress.of_situation(given.outcome.situation).weight() >= 5)
+  } else {
+    identical(self, old self)
+  }
+
   if @grade is not none { return }
   grade = @round.grade(verdict) else return
   @change(:graded(grade.outcome))
@@ -55,6 +69,9 @@ pub fn App.give_verdict(edit self, verdict: Verdict) {
 }
 
 pub fn App.next_round(edit self) {
+  // Nothing carries over from the last vessel.
+  claim @grade is none and @round.identification is none and @round.bearings == [0]
+
   @round = Round.new(@saved.progress.next_question(edit @rng))
   @grade = none
 }

@@ -32,18 +32,30 @@ pub fn Record.asked(self) -> Int { @right + @missed }
 
 // How likely this is to come up, against 1 for something that's mastered.
 pub fn Record.weight(self) -> Int {
-  claim result >= 1
+  claim 1 <= result <= 9
+  claim if self == Record {} { result == 2 }
   claim if @right > 0 and @owed == 0 { result == 1 }
 
   if @owed == 0 and @right == 0 { 2 } else { 1 + 2 * @owed }
 }
 
+// A count that's read from the file may already be the largest that there is.
+fn one_more(count: Size) -> Size { Size.of(count + 1) else count }
+
 fn Record.after(self, is_right: Bool) -> Record {
   if is_right {
-    Record { ..self, right: @right + 1, owed: max(@owed - 1, 0) }
+    Record { ..self, right: one_more(@right), owed: max(@owed - 1, 0) }
   } else {
-    Record { ..self, missed: @missed + 1, owed: min(@owed + 2, max_owed) }
+    Record { ..self, missed: one_more(@missed), owed: min(@owed + 2, max_owed) }
   }
+}
+
+pub proof fn two_right_answers_live_down_a_miss(record: Record) {
+  require record.owed == 0
+
+  spec missed = record.after(false)
+  claim missed.weight() == 5
+  claim missed.after(true).weight() > 1 and missed.after(true).after(true).weight() == 1
 }
 
 pub fn Progress.of_situation(self, situation: Situation) -> Record {
@@ -65,7 +77,16 @@ pub fn Progress.add(edit self, outcome: Outcome) {
     if other != outcome.situation { @of_situation(other) == (old self).of_situation(other) }
   }
 
-  claim if not outcome.is_identity_right { @of_class(outcome.class).weight() >= 5 }
+  // Her class goes by the identification alone.
+  claim if outcome.is_identity_right {
+    @of_class(outcome.class).weight() <= (old self).of_class(outcome.class).weight()
+  } else {
+    @of_class(outcome.class).weight() >= 5
+  }
+
+  claim every other: Class {
+    if other != outcome.class { @of_class(other) == (old self).of_class(other) }
+  }
 
   @situations[outcome.situation] = @of_situation(outcome.situation).after(outcome.is_right())
   @classes[outcome.class] = @of_class(outcome.class).after(outcome.is_identity_right)

@@ -22,6 +22,12 @@ test "two right answers live down a miss" {
   expect missed.after(true).weight() == 3 and missed.after(true).after(true).weight() == 1
 }
 
+test "an answer still counts when the file holds the largest count" {
+  full = Record { right: 1 << 56, missed: 1 << 56, owed: 1 }
+  expect full.after(true) == Record { ..full, owed: 0 }
+  expect full.after(false) == Record { ..full, owed: 3 }
+}
+
 test "a wrong verdict doesn't count against her lights, and either miss counts against the situation" {
   var progress = Progress {}
   progress.add(Outcome { ..outcome(:head_on, :ship, true), is_verdict_right: false })
@@ -46,6 +52,20 @@ test "lights that were misread come up more often" {
   progress.add(outcome(:head_on, :schooner, false))
   after = draw(progress, 300).count(question => question.encounter.other.class is :schooner)
   expect after > before * 4 / 3
+}
+
+test "lights that are mastered still come up, however badly the rest go" {
+  mastered = each(Class.all)
+  var progress = Progress {}
+  for class in Class.all {
+    progress.classes[class] = if class == mastered {
+      Record { right: 1 }
+    } else {
+      Record { owed: 4 }
+    }
+  }
+
+  expect draw(progress, 250).any(question => question.encounter.other.class == mastered)
 }
 
 test "a question can be made whatever the record" (progress: Progress, seed: u32) {
