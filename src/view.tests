@@ -1,37 +1,12 @@
-// A Session runs the view with no terminal.
-import extra/tui { Frame }
+import ./bridge { Bridge, after_heading }
 import ./compass { Reading }
 import ./lights { Color }
+import ./questions { Identity }
+import ./rules { Verdict }
 import ./situations { Situation }
 import ./storage { Saved }
 import ./trainee { Clues }
 import ./vessels { Kind }
-
-type Bridge { app: App, session: ui.Session }
-
-// Goes past the welcome.
-fn Bridge.new(seed: Int = 0, size: (Int, Int) = (80, 24)) -> Bridge {
-  var bridge = Bridge { app: App.new(Saved {}, seed), session: ui.Session.new(size) }
-  _ = bridge.press("\r")
-  bridge
-}
-
-fn Bridge.render(edit self) -> Frame {
-  @session.render((edit provider) => with ui.View = edit provider { show(edit @app) })
-}
-
-// Returns the text on the screen after these keys.
-fn Bridge.press(edit self, keys: Str) -> Text {
-  @session.send_keys(keys, uses_alt: false)
-  @render().text()
-}
-
-fn Bridge.wait(edit self, tenths: Int) {
-  for _ in 0..tenths {
-    @session.advance(100ms)
-    _ = @render()
-  }
-}
 
 test "our own vessel is shown, and so is the warning" {
   var bridge = Bridge.new(each(0..5))
@@ -137,9 +112,7 @@ test "the logbook marks what was missed" {
 
 // The three-figure directions on the line that starts with this heading.
 fn readings(screen: Str, heading: Str) -> List<Reading> {
-  row = screen.lines().first_where(row => row.trim().starts_with(heading))
-    else panic("no {heading}")
-  figures = row.split_text("°").filter_map(part => part.words().last())
+  figures = after_heading(screen, heading).split_text("°").filter_map(part => part.words().last())
   figures.filter(word => word.size == 3).filter_map(word => Reading.of(try word.to_int()))
 }
 
@@ -158,18 +131,38 @@ fn read_clues(screen: Str) -> Clues {
   }
 }
 
+table identity_label(identity: Identity) -> Str {
+  :known(:power)             => "Power"
+  :known(:sailing)           => "Sail"
+  :known(:fishing)           => "Fishing"
+  :known(:not_under_command) => "Not under command"
+  :unknown                   => "Unknown"
+}
+
+table verdict_label(verdict: Verdict) -> Str {
+  :we_give_way   => "We give way"
+  :she_gives_way => "She gives way"
+  :both_turn     => "Both turn"
+  :no_risk       => "No risk"
+}
+
+// The key that's written before this label.
+fn key_offered(screen: Str, heading: Str, label: Str) -> Text {
+  (before, some(_)) = after_heading(screen, heading).cut_text(" {label}") else panic("no {label}")
+  before.last_bytes(1)
+}
+
 test "a trainee who reads only the smallest screen, with no color, gets every answer right" {
   set_time_limit(120s)
   var bridge = Bridge.new(7, (80, 20))
+  bridge.app.warning = "A warning takes a row from the sky."
   _ = bridge.press("c")
   for round in 0..200 {
-    clues = read_clues(bridge.press("w".repeat(2 + round % 3) + "b"))
-    identity_key = match trainee.identify(clues.colors) {
-      :known(kind) => kind.title.first_bytes(1)
-      :unknown => "u"
-    }
-
-    screen = bridge.press("{identity_key}{Int(trainee.decide(clues)) + 1}")
+    helm = bridge.press("w".repeat(2 + round % 3) + "b")
+    clues = read_clues(helm)
+    identity_key = key_offered(helm, "She is", identity_label(trainee.identify(clues.colors)))
+    verdict_key = key_offered(helm, "Verdict", verdict_label(trainee.decide(clues)))
+    screen = bridge.press("{identity_key}{verdict_key}")
     expect screen.count("✓ Right.") == 2
     _ = bridge.press("\r")
   }

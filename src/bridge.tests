@@ -1,0 +1,46 @@
+// Runs the whole view with no terminal, for other tests to use.
+import extra/term_ui as ui
+import extra/tui { Frame }
+import ./app { App }
+import ./questions { Question }
+import ./rounds { Round }
+import ./storage { Saved }
+import ./view
+
+pub data Bridge { app: App, session: ui.Session }
+
+// Goes past the welcome.
+pub fn Bridge.new(seed: Int = 0, size: (Int, Int) = (80, 24)) -> Bridge {
+  var bridge = Bridge { app: App.new(Saved {}, seed), session: ui.Session.new(size) }
+  _ = bridge.press("\r")
+  bridge
+}
+
+pub fn Bridge.asking(take question: Question, size: (Int, Int) = (80, 20)) -> Bridge {
+  var bridge = Bridge.new(0, size)
+  bridge.app.round = Round.new(question)
+  bridge
+}
+
+pub fn Bridge.render(edit self) -> Frame {
+  @session.render((edit provider) => with ui.View = edit provider { view.show(edit @app) })
+}
+
+// Returns the text on the screen after these keys.
+pub fn Bridge.press(edit self, keys: Str) -> Text {
+  @session.send_keys(keys, uses_alt: false)
+  @render().text()
+}
+
+pub fn Bridge.wait(edit self, tenths: Int) {
+  for _ in 0..tenths {
+    @session.advance(100ms)
+    _ = @render()
+  }
+}
+
+// The rest of the line that starts with this heading.
+pub fn after_heading(screen: Str, heading: Str) -> Text {
+  rests = screen.lines().filter_map(row => row.trim().strip_prefix(heading))
+  (rests.first() else panic("no {heading} in {screen}")).trim()
+}

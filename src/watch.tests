@@ -1,0 +1,66 @@
+// What the helm screen says in words, against dead reckoning.
+import ./bridge { Bridge, after_heading }
+import ./reckoning { us_to_her }
+import ./samples { sample }
+import ./situations { Situation }
+
+test "our type, heading, speed, wind and tack are as they really are" {
+  question = sample(each(Situation.all), each(0..3))
+  (own, wind) = (question.encounter.own, question.encounter.wind)
+  course = "heading {(own.heading / 10).zero_pad(3)}° at {own.knots} kn"
+  facts = "{course}, wind from {(wind / 10).zero_pad(3)}°"
+  var bridge = Bridge.asking(question)
+  expect after_heading(bridge.press(""), "We are") == match own.class {
+    :yacht => "SAILING, {facts}, {reckoning.tack(own, wind)} tack"
+    :trawler => "FISHING, {facts}"
+    else => "POWER-DRIVEN, {facts}"
+  }
+}
+
+fn degrees_in(word: Str) -> F64 {
+  word.trim_suffix("°").to_float() else panic("{word} isn't an angle")
+}
+
+// Where a sailor would look, in degrees to the right of the bow, and how far off that may be.
+fn understand(whereabouts: Str) -> (F64, F64) {
+  side = if whereabouts.contains("starboard") { 1.0 } else { -1.0 }
+  match whereabouts.words().list() {
+    ["dead", "ahead"] => (0.0, 2.55)
+    ["dead", "astern"] => (180.0, 2.55)
+    ["on", "the", "port" | "starboard", "beam"] => (side * 90.0, 2.55)
+    [angle, "on", "the", "port" | "starboard", "bow"] => (side * degrees_in(angle), 0.551)
+    [angle, "abaft", "the", "port" | "starboard", "beam"] =>
+      (side * (90.0 + degrees_in(angle)), 0.551)
+    else => panic("{whereabouts} isn't a place")
+  }
+}
+
+test "the log gives the first bearing and the latest two, and where she was at the last" {
+  question = sample(each(Situation.all), each(0..3))
+  var bridge = Bridge.asking(question)
+  entries = after_heading(bridge.press("wbwbwbw"), "Bearings").split_text("   ").list()
+  expect entries.size == 4
+  for index, minute in [0, 2, 3] {
+    bearing = entries[index].strip_prefix("{minute}:00 ") else panic("{entries}")
+    expect us_to_her(question.encounter, minute * 60).points_at(degrees_in(bearing), 0.551)
+  }
+
+  (off_the_bow, tolerance) = understand(entries[3])
+  heading = reckoning.degrees(question.encounter.own.heading)
+  expect us_to_her(question.encounter, 180).points_at(heading + off_the_bow, tolerance)
+}
+
+test "every angle from the bow is put into words that lead back to it" {
+  for offset in -1799..=1800 {
+    (off_the_bow, tolerance) = understand(words.whereabouts(offset))
+    expect reckoning.toward(F64(offset) / 10.0).points_at(off_the_bow, tolerance)
+  }
+}
+
+test "the identification that's marked as chosen is the last one given" {
+  var bridge = Bridge.new()
+  (keys, chosen) = each(("", ""), ("ps", "S Sail"), ("uN", "N Not under command"))
+  _ = bridge.press(keys)
+  marked = bridge.render().runs().flat_map(row => row.filter(run => run.style.reverse))
+  expect marked.map(run => run.text).join("") == chosen
+}
