@@ -1,3 +1,5 @@
+import ./lights { Color }
+import ./reckoning { Leg, degrees, her_to_us, us_to_her }
 import ./samples { sample }
 import ./situations { Situation }
 
@@ -31,4 +33,159 @@ test "the caption gives the lights that we saw" {
   round = Round.new(sample(each(Situation.all)))
   letters = round.question.lamps(0).map(lamp => lamp.color.letter).join(" ")
   expect drawn(round, 0.0).trim().ends_with("We see {letters}")
+}
+
+// The tests below read a large chart as a trainee would, and compare it with dead reckoning.
+data Cell { column: Int, row: Int, char: Char, style: Style }
+
+// The captions are the top row and the bottom one, and `cells` has what's between them.
+data Replay { top: Text, bottom: Text, cells: List<Cell> }
+
+fn Replay.of(round: Round, part: F64, marks: Marks = :dots) -> Replay {
+  var frame = Frame.new((100, 50)), cells = List<Cell>()
+  draw(edit frame, round, part, marks)
+  for row, runs in frame.runs() {
+    var column = 0
+    for run in runs {
+      for char in run.text.chars {
+        if char != ' ' and 0 < row < 49 { cells.push(Cell { column, row, char, style: run.style }) }
+        column += 1
+      }
+    }
+  }
+
+  lines = frame.text().lines()
+  Replay { top: lines[0], bottom: lines[49], cells }
+}
+
+// A vessel's marker is in reverse, in the color of her name. Only US has a U, and only HER an H.
+fn Replay.vessel(self, initial: Char) -> Cell {
+  name = @cells.first_where(cell => cell.char == initial) else panic("{initial} has no name")
+  marker = @cells.first_where(cell => cell.style.reverse and cell.style.color == name.style.color)
+    else panic("{initial} has no marker")
+  expect (marker.row - name.row).abs() == 1 and marker.column - name.column == 1
+  marker
+}
+
+fn Replay.second(self) -> Int {
+  [some(minutes), some(seconds)] =
+    @bottom.cut(' ').0.split(':').map(number => number.to_int()) else panic("{@bottom} has no time")
+  minutes * 60 + seconds
+}
+
+// In braille dots, which are square. North is up, and east is to the right.
+fn between(from: Cell, to: Cell) -> Leg {
+  Leg { east: F64(to.column - from.column) * 2.0, north: F64(from.row - to.row) * 4.0 }
+}
+
+// Whether one cell is on this bearing from another, to within the diagonal of a cell.
+fn lies_toward(from: Cell, to: Cell, bearing: F64) -> Bool {
+  leg = between(from, to)
+  off = leg.right_of(bearing).abs()
+  leg.miles() * min(off, 90.0).to_radians().sin() <= 4.5
+}
+
+table arrow_points(arrow: Char) -> F64? {
+  '↑'  => 0.0
+  '↗'  => 45.0
+  '→'  => 90.0
+  '↘'  => 135.0
+  '↓'  => 180.0
+  '↙'  => 225.0
+  '←'  => 270.0
+  '↖'  => 315.0
+  else => none
+}
+
+fn is_nearest_arrow(arrow: Char, bearing: F64) -> Bool {
+  arrow_points(arrow) is some(points) and reckoning.toward(bearing).points_at(points, 22.51)
+}
+
+// The verdict came at 2:00.
+fn any_round() -> Round {
+  var round = Round.new(sample(each(Situation.all), each(0..3)))
+  round.advance(120)
+  round.take_bearing()
+  round
+}
+
+test "she's drawn on her true bearing from us, and the caption has her range" {
+  round = any_round()
+  replay = Replay.of(round, each(0.0, 0.5, 1.0))
+  to_her = us_to_her(round.question.encounter, replay.second())
+  expect lies_toward(replay.vessel('U'), replay.vessel('H'), to_her.right_of(0.0))
+
+  miles = replay.bottom.words().get(1)?.to_float() else panic("there's no range")
+  expect miles.is_near(to_her.miles(), 0.051)
+}
+
+test "each vessel's arrow points along her heading, and she moves that way" {
+  round = any_round()
+  (start, end) = (Replay.of(round, 0.0), Replay.of(round, 1.0))
+  encounter = round.question.encounter
+  for (initial, vessel) in [('U', encounter.own), ('H', encounter.other)] {
+    (from, to) = (start.vessel(initial), end.vessel(initial))
+    if vessel.knots == 0 {
+      expect from.char == '•' and to == from
+    } else {
+      expect is_nearest_arrow(from.char, degrees(vessel.heading)) and to.char == from.char
+      expect to != from and lies_toward(from, to, degrees(vessel.heading))
+    }
+  }
+}
+
+test "her green arc is to starboard, her red to port and her white astern, unless she's stopped" {
+  round = any_round()
+  other = round.question.encounter.other
+  marks = each(Marks.all)
+  replay = Replay.of(round, 0.0, marks)
+  her = replay.vessel('H')
+  for (color, middle) in [(Color.green, 56.0), (Color.red, -56.0), (Color.white, 180.0)] {
+    arc = replay.cells.filter(cell => cell.style == theme.lamp_style(color))
+    expect arc.is_empty() == (other.knots == 0)
+
+    // An arc reaches 67.5° from its middle at most, and a cell can be 30° out on so small a ring.
+    bearing = degrees(other.heading) + middle
+    expect arc.all(cell => between(her, cell).points_at(bearing, 97.5))
+    letters = arc.filter(cell => "{cell.char}" == color.letter)
+    expect letters.size == if marks is :letters and other.knots > 0 { 1 } else { 0 }
+    expect letters.all(cell => between(her, cell).points_at(bearing, 30.0))
+  }
+}
+
+test "the cross is ahead of both vessels, unless one of them hides it" {
+  round = any_round()
+  encounter = round.question.encounter
+  replay = Replay.of(round, 0.0)
+  cross = replay.cells.first_where(cell => cell.char == '✕')
+  expect (cross is none) == (round.question.ruling is :no_risk or encounter.other.knots == 0)
+  if cross is some(place) {
+    expect lies_toward(replay.vessel('U'), place, degrees(encounter.own.heading))
+    expect between(replay.vessel('H'), place).off_the_bow(encounter.other).abs() < 45.0
+  }
+}
+
+test "the wind's arrow points where it's blowing" {
+  round = any_round()
+  wind = round.question.encounter.wind
+  ["North", "↑", "Wind", blows, "from", from] =
+    Replay.of(round, 0.0).top.words().list() else panic("there's no wind")
+  expect from == "{(wind / 10).zero_pad(3)}°"
+  expect is_nearest_arrow(blows.char_list()[0], degrees(wind) + 180.0)
+}
+
+test "a pass is replayed until she's past, and a collision course stops short" {
+  round = any_round()
+  (_, nearest_second) = reckoning.nearest_pass(round.question.encounter)
+  end = Replay.of(round, 1.0).second()
+  expect end >= 120 and (end > nearest_second) == (round.question.ruling is :no_risk)
+}
+
+test "the caption's lights follow her round as she passes" {
+  round = any_round()
+  encounter = round.question.encounter
+  replay = Replay.of(round, each(0.5, 1.0))
+  aspect = her_to_us(encounter, replay.second()).off_the_bow(encounter.other)
+  lamps = lights.visible(encounter.other, turn(0, direction(nearest(aspect * 10.0))))
+  expect replay.bottom.cut_text("We see ").1 == lamps.map(lamp => lamp.color.letter).join(" ")
 }
