@@ -1,3 +1,4 @@
+import ./reckoning { degrees, her_to_us, us_to_her }
 import ./samples { sample }
 import ./situations { Situation }
 
@@ -46,4 +47,118 @@ test "a lone stern light, and a vessel that's stopped, are explained" {
   disabled = List.filled_by(12, seed => her_lights(sample(:meeting_disabled, seed)))
   expect disabled.all(text => text.starts_with("Red over red"))
   expect disabled.any(text => text.ends_with("she wasn't making way."))
+}
+
+// The tests below check each thing that an explanation says against dead reckoning.
+
+fn numbers_in(text: Str) -> List<F64> {
+  text.words().filter_map(word => word.trim_chars(ascii_set("(),")).trim_suffix("°").to_float())
+}
+
+test "her bearings, which way they drew and how far off she passes are as they were" {
+  question = sample(each(Situation.all), each(0..8))
+  second: Second = each(120, 240)
+  text = risk(question, second)
+  (first, last) = (us_to_her(question.encounter, 0), us_to_her(question.encounter, second))
+  numbers = numbers_in(text)
+  expect first.points_at(numbers[0], 0.551) and last.points_at(numbers[1], 0.551)
+  if question.ruling is not :no_risk { return }
+
+  side = if last.right_of(first.right_of(0.0)) > 0.0 { "right" } else { "left" }
+  expect text.starts_with("Her bearing drew {side},")
+  expect numbers[2].is_near(reckoning.nearest_pass(question.encounter).0, 0.051)
+}
+
+test "the side that she's said to have shown is the one that we were on" {
+  question = sample(each(Situation.all), each(0..8))
+  other = question.encounter.other
+  aspect = her_to_us(question.encounter, 0).off_the_bow(other)
+  if aspect.abs().is_near(2.0, 0.06) or aspect.abs().is_near(112.5, 0.06) { return }
+
+  expected = match other.class {
+    _ if other.knots == 0 => "she wasn't making way."
+    :motor_boat | :ship if aspect.abs() > 112.5 => "She happened to be power-driven."
+    :yacht if aspect.abs() > 112.5 => "She happened to be sailing."
+    _ if aspect.abs() > 112.5 => "The low white was her stern light."
+    _ if aspect > 2.0 => "We saw her green, starboard side."
+    _ if aspect < -2.0 => "We saw her red, port side."
+    else => "Both sidelights: she was heading at us."
+  }
+
+  expect her_lights(question).ends_with(expected)
+}
+
+test "the lights that are explained are the ones that she showed" {
+  question = sample(each(Situation.all), each(0..8))
+  (seen, meaning) = match question.lamps(0).map(lamp => lamp.color) {
+    [:white] => ("A lone stern light", "could be power or sail.")
+    [:white, :white, ..] => ("Two masthead lights", "power-driven, probably 50 m or more (Rule 23)")
+    [:white, ..] => ("A masthead light", "means power-driven (Rule 23)")
+    [:red, :green, ..] => ("Red over green", "means sailing (Rule 25)")
+    [:green, :white, ..] => ("Green over white", "means fishing with a trawl (Rule 26)")
+    [:red, :white, ..] => ("Red over white", "means fishing, other than trawling (Rule 26)")
+    [:red, :red, ..] => ("Red over red", "means not under command (Rule 27)")
+    else => ("A sidelight with no light above it", "means sailing (Rule 25)")
+  }
+
+  expect her_lights(question).starts_with(seen) and her_lights(question).contains(meaning)
+}
+
+test "under sail, her heading and tack are as they're said to be, and so is who's to windward" {
+  situation: Situation = each(:opposite_tacks, :same_tack)
+  question = sample(situation, each(0..20))
+  encounter = question.encounter
+  text = duty(question)
+  [from, to, ..] = numbers_in(text) else panic("it gives a range of headings")
+  expect reckoning.toward(to).points_at(from + 112.5, 1.0)
+  expect reckoning.toward(degrees(encounter.other.heading)).points_at(from + 56.25, 56.8)
+  expect text.contains("can only be {reckoning.tack(encounter.other, encounter.wind)} tack.")
+
+  if situation is :opposite_tacks {
+    expect text.contains("Port tack keeps clear of starboard tack (Rule 12).")
+    expect text.contains("We act") == (reckoning.tack(encounter.own, encounter.wind) == "port")
+  } else {
+    is_she_upwind = us_to_her(encounter, 0).points_at(degrees(encounter.wind), 90.0)
+    ending = if is_she_upwind {
+      "she is to windward (Rule 12). We hold"
+    } else {
+      "we are to windward (Rule 12). We act"
+    }
+
+    expect text.contains("the one to windward keeps clear, and {ending}")
+  }
+}
+
+test "who's overtaking, or crossing from which side, is as it's said to be" {
+  question = sample(each(Situation.all), each(0..8))
+  encounter = question.encounter
+  off_our_bow = us_to_her(encounter, 0).off_the_bow(encounter.own)
+  off_her_bow = her_to_us(encounter, 0).off_the_bow(encounter.other)
+  text = duty(question)
+  if text.contains("(Rule 13)") {
+    expect text.starts_with("Seeing her stern light, we're overtaking.")
+      == question.lamps(0).has(:stern)
+    expect text.starts_with("From over 22.5° abaft our beam, she's overtaking.")
+      == (off_our_bow.abs() > 112.5)
+    overtaker = if off_our_bow.abs() > 112.5 { encounter.other } else { encounter.own }
+    expect text.contains("even under sail") == (overtaker.kind() is :sailing)
+    expect text.contains("even when fishing") == (overtaker.kind() is :fishing)
+  }
+
+  if text.contains("(Rule 15)") {
+    expect text.contains("from our starboard side, so we keep clear") == (off_our_bow > 0.0)
+    expect text.contains("us on her starboard side, so she keeps clear") == (off_her_bow > 0.0)
+  }
+}
+
+test "a vessel that's fishing is told when she has to keep clear" {
+  (situation, reminder): (Situation, Str) = each(
+    (:overtaking, "keeps clear, even when fishing (Rule 13). We act"),
+    (:meeting_disabled, "fishing keeps clear, so far as possible, of one that's not under command"),
+  )
+
+  questions = List.filled_by(60, seed => sample(situation, seed))
+  fishing = questions.first_where(question => question.encounter.own.kind() is :fishing)
+    else panic("we're sometimes fishing")
+  expect duty(fishing).contains(reminder)
 }
