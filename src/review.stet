@@ -30,11 +30,11 @@ pub fn show(edit app: App, grade: Grade) {
 fn explanation(round: Round, grade: Grade) {
   question = round.question
   answer = grade.identification.answer
-  identity = if grade.outcome.is_identity_right { answer } else { question.identity(0) }
-  truth: Text = if identity is :unknown {
-    "Her type can't be known"
-  } else {
-    "She is {words.identity(identity)}"
+  truth: Text = match question.identity(0) {
+    :unknown => "Her type can't be known"
+    :known(kind) if answer is :unknown and grade.outcome.is_identity_right =>
+      "Her stern light doesn't tell, but she had shown that she's {kind.title}"
+    :known(kind) => "She is {kind.title}"
   }
 
   ui.label("")

@@ -1,0 +1,93 @@
+import ./bridge { Bridge }
+import ./samples { sample }
+import ./situations { Situation }
+
+const large = (120, 40)
+
+// The text to the right of the replay, as one line.
+fn beside_replay(screen: Str) -> Text {
+  rows = screen.lines()
+    .filter_map(row => row.split_text("│").get(2) else row.cut_text("╯").1 else row.cut_text("╮").1)
+  rows.join(" ").replace("\u{a0}", " ").words().list().join(" ")
+}
+
+test "the review explains this vessel, by the last bearing that was taken" {
+  question = sample(each(Situation.all))
+  var bridge = Bridge.asking(question, large)
+  text = beside_replay(bridge.press("pwwbwbw1"))
+  expect text.contains(explanations.her_lights(question))
+  expect text.contains(explanations.risk(question, 180))
+  expect text.ends_with(explanations.duty(question))
+}
+
+test "each verdict is marked right or wrong, and a wrong one is corrected" {
+  (situation, right_key, truth): (Situation, Str, Str) = each(
+    (:crossing_to_starboard, "1", "We give way"),
+    (:crossing_to_port, "2", "She gives way"),
+    (:head_on, "3", "Both turn"),
+    (:clear_of_power, "4", "No risk"),
+  )
+
+  (key, said) =
+    each(("1", "we give way"), ("2", "she gives way"), ("3", "both turn"), ("4", "no risk"))
+  var bridge = Bridge.asking(sample(situation), large)
+  screen = bridge.press("pwwb{key}")
+  mark: Text = if key == right_key { "✓ Right." } else { "✗ Wrong. You said: {said}. →" }
+  expect beside_replay(screen).contains("{mark} {truth}. Her bearing")
+  expect screen.contains(if key == right_key { "1 of 1 right" } else { "0 of 1 right" })
+}
+
+test "each identification is marked right or wrong, and a wrong one is corrected" {
+  (situation, right_key, truth): (Situation, Str, Str) = each(
+    (:head_on, "p", "She is power-driven"),
+    (:power_meets_sail, "s", "She is sailing"),
+    (:meeting_fishing, "f", "She is fishing"),
+    (:meeting_disabled, "n", "She is not under command"),
+  )
+
+  (key, said) = each(
+    ("p", "power-driven"),
+    ("s", "sailing"),
+    ("f", "fishing"),
+    ("n", "not under command"),
+    ("u", "unknown"),
+  )
+
+  var bridge = Bridge.asking(sample(situation), large)
+  mark: Text = if key == right_key { "✓ Right." } else { "✗ Wrong. You said: {said}. →" }
+  expect beside_replay(bridge.press("{key}wwb1")).starts_with("{mark} {truth}.")
+}
+
+test "a lucky guess at a lone stern light is corrected to unknown" {
+  overtaken = List.filled_by(40, seed => sample(:overtaking, seed))
+  question = overtaken.first_where(made => made.encounter.other.class is :yacht)
+    else panic("we sometimes overtake a yacht")
+  (key, mark) = each(("u", "✓ Right."), ("s", "✗ Wrong. You said: sailing. →"))
+  var bridge = Bridge.asking(question, large)
+  expect beside_replay(bridge.press("{key}wwb1"))
+    .starts_with("{mark} Her type can't be known. A lone stern light")
+}
+
+test "once she has turned her stern to us, Unknown is right, but we did see what she is" {
+  passes = List.filled_by(40, seed => sample(:clear_of_power, seed))
+  question = passes.first_where(pass => pass.lamps(0).size > 1 and pass.lamps(240) == [:stern])
+    else panic("some turn their sterns to us")
+  var bridge = Bridge.asking(question, large)
+  expect beside_replay(bridge.press("wwwwub4")).starts_with(
+    "✓ Right. Her stern light doesn't tell, but she had shown that she's power-driven."
+  )
+}
+
+test "the answers can't be changed once they're marked" {
+  var bridge = Bridge.asking(sample(:head_on), large)
+  marked = bridge.press("swwb1")
+  expect bridge.press("pbw3") == marked
+}
+
+test "the whole explanation can be scrolled to on the smallest screen" {
+  question = sample(each(Situation.all))
+  var bridge = Bridge.asking(question, (80, 20))
+  _ = bridge.press("uwwb3")
+  text = beside_replay(bridge.press("\x1b[B".repeat(20)).replace("┃", " "))
+  expect text.ends_with(explanations.duty(question))
+}
