@@ -1,0 +1,72 @@
+import ./bridge { Bridge, after_heading }
+import ./compass { Offset }
+import ./progress { Outcome }
+import ./vessels { Vessel }
+import ./storage
+import ./app
+
+// The lights that the help puts beside these words.
+fn lights_beside(help: Str, meaning: Str) -> Text {
+  row = help.lines().first_where(row => row.contains(meaning)) else panic("no {meaning}")
+  row.first_bytes(7).trim()
+}
+
+test "the help gives each signal the lights that such a vessel really shows" {
+  (meaning, class, knots, aspect): (Str, Class, u8, Offset) = each(
+    ("Her port sidelight", :yacht, 5, -900),
+    ("Her starboard sidelight", :yacht, 5, 900),
+    ("a stern light", :motor_boat, 5, 1800),
+    ("above a sidelight: power-driven.", :motor_boat, 5, -900),
+    ("Red over white, aloft: fishing.", :longliner, 0, 0),
+    ("Green over white, aloft: fishing with a trawl.", :trawler, 0, 0),
+    ("Red over red, aloft: not under command.", :disabled, 0, 0),
+    ("Red over green, aloft: sailing.", :schooner, 5, 0),
+  )
+
+  var bridge = Bridge.new(0, (80, 30))
+  lamps = lights.visible(Vessel { class, heading: 0, knots }, aspect).first_items(2)
+  expect lights_beside(bridge.press("c?"), meaning)
+    == lamps.map(lamp => lamp.color.letter).join(" ")
+}
+
+// Nothing can work this text out, so a change to its sense has to be made here too.
+test "the help gives the rules in the order and the sense that they're graded in" {
+  var bridge = Bridge.new(0, (80, 30))
+  help = bridge.press("?").words().list().join(" ")
+  positions = [
+    "steady is a change of 1° at most",
+    "Rule 13 Whoever comes up from over 22.5° abaft the beam keeps clear",
+    "Rule 18 Then power gives way to sail, both to fishing, and all to a vessel not under command",
+    "Rule 14 Power meets power head-on: both turn to starboard",
+    "Rule 15 Power crosses power: give way to the vessel on your starboard side",
+    "Rule 12 Sail meets sail: port tack gives way, or on one tack, the vessel to windward",
+  ].map(rule => help.find_bytes(rule) else panic("the help doesn't say: {rule}"))
+  expect positions.is_sorted()
+}
+
+test "the logbook files a misread vessel under her own lights" {
+  (class, title): (Class, Str) = each(
+    (:motor_boat, "Power, under 50 m"),
+    (:ship, "Power, two mastheads"),
+    (:yacht, "Sailing"),
+    (:schooner, "Sailing, red over green"),
+    (:trawler, "Trawling"),
+    (:longliner, "Fishing, not trawling"),
+    (:disabled, "Not under command"),
+  )
+
+  var saved = storage.Saved {}
+  for is_identity_right in [true, true, false] {
+    saved.progress.add(Outcome {
+      situation: :overtaking,
+      class,
+      is_identity_right,
+      is_verdict_right: true,
+    })
+  }
+
+  var bridge = Bridge { app: app.App.new(saved, 0), session: ui.Session.new((80, 24)) }
+  screen = bridge.press("l")
+  expect after_heading(screen, "Overtaking under engine").starts_with("2/3 *")
+  expect screen.contains("{title.pad_end(25)}2/3 *") and screen.count("2/3") == 2
+}
