@@ -1,7 +1,9 @@
 // These tests run the real main on a fake terminal. Time is simulated, so waiting takes no time.
 import sockets { FakeSignals }
 import system { FakeDisk, FakeEnv, FakeLog, FakeStdin, FakeStdout }
+import tasks
 import unix { FakeTerminal }
+import ./situations { Situation }
 
 const progress_file = "home/.local/state/night-watch/progress.json"
 
@@ -63,6 +65,40 @@ test "answers and the choice of letters are kept for the next watch, however thi
   _ = main()
   expect saved_rounds() == 2 and load(0).marks() is :letters
   expect load(0).saved == storage.load()
+}
+
+test "an answer is saved while the watch goes on, and only once" {
+  run_as_written()
+  Stdin.after(1s, "\rpwwb1")
+  Stdin.after(5s, "q")
+  _ = tasks.all(
+    () => main(),
+    () => {
+      _ = tasks.sleep(2s)
+      expect saved_rounds() == 1
+    },
+  )
+
+  expect saved_rounds() == 1
+}
+
+test "--seed chooses the encounters" {
+  run_as_written()
+  seed = each(1, 2, 3)
+  Env.arguments = ["--seed", "{seed}"]
+  Stdin.after(1s, "\rpwwb1q")
+  expect main() == 0
+
+  asked = Situation.of(App.new(Saved {}, seed).round.question)
+  expect storage.load().progress.situations.keys() == [asked]
+}
+
+test "the watch goes on with a warning if there's no folder for progress" {
+  run_as_written()
+  _ = Env.vars.swap_remove("HOME")
+  Stdin.after(1s, "\rpwwb1")
+  Stdin.after(2s, "q")
+  expect main() == 1 and Fs.files.is_empty() and Stdout.out.contains("If both hold on")
 }
 
 test "a damaged progress file is left alone, and the watch goes on" {

@@ -23,6 +23,19 @@ test "progress reads back as it was saved" (changes: List<Change>) {
   expect load() == expected
 }
 
+test "progress is kept under XDG_STATE_HOME, or else LOCALAPPDATA, or else HOME" {
+  run_as_written()
+  (names, expected): (List<Text>, Str) = each(
+    (["XDG_STATE_HOME", "LOCALAPPDATA"], "xdg_state_home"),
+    (["LOCALAPPDATA"], "localappdata"),
+    ([], "home/.local/state"),
+  )
+
+  for name in names { Env.vars[name] = name.lower_ascii() }
+  save([miss])
+  expect Fs.files.has("{expected}/night-watch/progress.json") and misses() == 1
+}
+
 test "copies that save at the same time keep each other's results" {
   run_as_written()
   _ = tasks.map([1, 2, 3], _ => save([miss]))
