@@ -134,6 +134,22 @@ test "each vessel's arrow points along her heading, and she moves that way" {
   }
 }
 
+test "each track is in its vessel's color and on her course, and the bearing runs from us to her" {
+  round = any_round()
+  encounter = round.question.encounter
+  replay = Replay.of(round, 0.0)
+  (us, her) = (replay.vessel('U'), replay.vessel('H'))
+  for (from, color, bearing) in [
+    (us, us.style.color, degrees(encounter.own.heading)),
+    (her, her.style.color, degrees(encounter.other.heading)),
+    (us, theme.faint.color, us_to_her(encounter, 0).right_of(0.0)),
+  ] {
+    dots = replay.cells.filter(cell => cell.style.color == color and not cell.style.bold)
+    expect dots.all(cell => lies_toward(from, cell, bearing))
+    expect not dots.is_empty() or (from == her and encounter.other.knots == 0)
+  }
+}
+
 test "her green arc is to starboard, her red to port and her white astern, unless she's stopped" {
   round = any_round()
   other = round.question.encounter.other

@@ -28,6 +28,11 @@ test "each situation is explained by its own rule" {
   expect risk(question, 120).contains("steady") == (question.ruling is not :no_risk)
 }
 
+test "the vessel that stands on is told to act if the other doesn't" {
+  expect duty(sample(:crossing_to_port))
+    .ends_with("We hold our course and speed, and act if she doesn't (Rule 17).")
+}
+
 test "her tack is worked out from her sidelight" {
   meeting = Meeting {
     own: vessels.Vessel { class: :yacht, heading: 450, knots: 5 },

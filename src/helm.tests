@@ -1,6 +1,9 @@
+import ./motion { Encounter, Vector }
+import ./questions { Question }
 import ./reckoning { degrees, us_to_her }
 import ./samples { sample }
 import ./situations { Situation }
+import ./vessels { Vessel }
 
 data Spot { column: Int, row: Int, color: Color }
 
@@ -108,6 +111,23 @@ test "a ship's lower masthead light leads the higher one, and both are above her
   if bow_to_our_right(round).abs() < 0.03 { expect (aft.column - masthead.column).abs() <= 1 }
 }
 
+test "as we cross a ship's bow, her masthead lights swing round with her sidelights" {
+  encounter = Encounter {
+    own: Vessel { class: :motor_boat, heading: 900, knots: 12 },
+    other: Vessel { class: :ship, heading: 1800, knots: 5 },
+    wind: 0,
+    start: Vector { east: 0.3, north: 1.5 },
+  }
+
+  question = Question.of(encounter) else panic("it's fair")
+  expect question.lamps(0).has(:starboard) and question.lamps(240).has(:port)
+
+  var round = Round.new(question)
+  round.advance(each(0, 240))
+  [aft, masthead, _] = spots(drawn(round, (160, 45))) else panic("she has three")
+  expect_leads(masthead, aft, round)
+}
+
 test "all-round lights are in a vertical line, above any others" {
   round = any_round()
   if round.question.encounter.other.class is :motor_boat | :ship | :yacht { return }
@@ -173,6 +193,17 @@ test "each part of our deck is named under its own bearing" {
     part = reckoning.toward(degrees(round.question.encounter.own.heading) + off_the_bow)
     expect part.points_at(compass_at(frame, F64(column + label.size / 2)), compass_tolerance)
     column += label.size
+  }
+}
+
+test "our rail rises to a point at the bow" {
+  round = Round.new(sample(:head_on))
+  frame = drawn(round, wide)
+  rows = frame.text().lines().map(row => row.char_list())
+  top = rows.first_where(row => row.any(char => char is '⠁'..='⣿')) else panic("there's a rail")
+  bow = reckoning.toward(degrees(round.question.encounter.own.heading))
+  for column, char in top {
+    if char is '⠁'..='⣿' { expect bow.points_at(compass_at(frame, F64(column)), 15.0) }
   }
 }
 

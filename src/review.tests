@@ -78,6 +78,16 @@ test "once she has turned her stern to us, Unknown is right, but we did see what
   )
 }
 
+test "the replay starts at 0:00, and has letters on her arcs if they're wanted" {
+  wants_letters = each(true, false)
+  var bridge = Bridge.asking(sample(:head_on), large)
+  screen = bridge.press(if wants_letters { "cpwwb3" } else { "pwwb3" })
+  expect screen.contains("│0:00  ")
+
+  rows = screen.lines().filter_map(row => row.split_text("│").get(1))
+  expect rows[..rows.size - 1].any(row => row.contains("G")) == wants_letters
+}
+
 test "the answers can't be changed once they're marked" {
   var bridge = Bridge.asking(sample(:head_on), large)
   marked = bridge.press("swwb1")

@@ -87,6 +87,24 @@ test "C turns the lights into letters, and back" {
   expect bridge.press("c") == dots
 }
 
+test "on every screen, a light's letter is in that light's color" {
+  var bridge = Bridge { app: App.new(Saved {}, 1), session: ui.Session.new((80, 24)) }
+  _ = bridge.press(each("c", "c?", "c\r", "c\rpwwb1"))
+  colors = Color.all.map(color => theme.lamp_color(color))
+  var seen = List<Color>()
+  for run in bridge.render()
+      .runs()
+      .flat_map(row => row.filter(run => colors.has(run.style.color))) {
+    for color in Color.all {
+      if not run.text.contains(color.letter) { continue }
+      expect run.style.color == theme.lamp_color(color)
+      seen.push(color)
+    }
+  }
+
+  expect seen.has(:red) and seen.has(:green)
+}
+
 test "the welcome says that it's a study aid, and offers letters" {
   var bridge = Bridge { app: App.new(Saved {}, 0), session: ui.Session.new((80, 20)) }
   screen = bridge.press("")
