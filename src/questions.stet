@@ -84,6 +84,8 @@ pub fn Question.meeting(self, second: Second) -> Meeting {
 }
 
 pub fn Question.lamps(self, second: Second) -> List<Lamp> {
+  claim result == lights.visible(@encounter.other, @meeting(second).aspect())
+
   lights.visible(@encounter.other, @meeting(second).aspect())
 }
 

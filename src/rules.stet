@@ -34,10 +34,18 @@ pub fn Ruling.verdict(self) -> Verdict {
 }
 
 // Where she lies from our bow.
-pub fn Meeting.relative_bearing(self) -> Offset { turn(@own.heading, @bearing) }
+pub fn Meeting.relative_bearing(self) -> Offset {
+  claim (@own.heading + result).floor_mod(3600) == @bearing
+
+  turn(@own.heading, @bearing)
+}
 
 // Where we lie from her bow.
-pub fn Meeting.aspect(self) -> Offset { turn(@other.heading, reciprocal(@bearing)) }
+pub fn Meeting.aspect(self) -> Offset {
+  claim (@other.heading + result + 1800).floor_mod(3600) == @bearing
+
+  turn(@other.heading, reciprocal(@bearing))
+}
 
 pub fn Meeting.from_her_helm(self) -> Meeting {
   Meeting { own: @other, other: @own, wind: @wind, bearing: reciprocal(@bearing) }
