@@ -26,13 +26,16 @@
 - A collision course within 10° of the overtaking limit is thrown out. So is one between two
   power-driven vessels that's neither within 2° of head-on nor at least 15° off both bows.
 - Two sailing vessels meet under Rule 12 only if her sidelight and the wind give away her tack.
-  Nobody sails within 45° of the wind, or within 15° of a dead run.
+  Nobody sails within 45° of the wind, or within 15° of a dead run. On the same tack, her bearing is
+  at least 10° from square to the wind, so that it's clear who's to windward.
 - If she showed what she is and then turned her stern to us, her type and "Unknown" are both right.
+  "Unknown" is judged by the lights that showed when it was given.
 - The identification can be changed until the verdict is given. A round is right only if both are.
 - Her lights are magnified. The view turns by itself to keep her in sight, even astern.
 - The replay shows both vessels holding on. What each should do is only told in words.
 - Situations and classes of lights are drawn by weight: 2 if it's new, 1 if it's mastered, and 5
-  after a miss, up to 9. Two right answers live down one miss.
+  after a miss, up to 9. Two right answers live down one miss. The answer to a lone stern light
+  counts for or against her real class.
 - The clock stops on the help and the logbook, and while the terminal is too small.
 - If progress can't be read or saved, the watch goes on with a warning, a damaged file is left as
   it is, and the program exits with 1.
