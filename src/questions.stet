@@ -84,7 +84,10 @@ pub fn Question.meeting(self, second: Second) -> Meeting {
 }
 
 pub fn Question.lamps(self, second: Second) -> List<Lamp> {
-  claim result == lights.visible(@encounter.other, @meeting(second).aspect())
+  spec aspect = turn(@encounter.other.heading, compass.reciprocal(@encounter.bearing(second)))
+  claim every lamp: Lamp {
+    result.has(lamp) == lights.shows(@encounter.other, lamp, aspect)
+  }
 
   lights.visible(@encounter.other, @meeting(second).aspect())
 }

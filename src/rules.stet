@@ -184,9 +184,8 @@ pub proof fn reason_is_true(meeting: Meeting, reason: Reason) {
 }
 
 pub proof fn both_turn_only_head_on_under_power(meeting: Meeting) {
-  require meeting.own.knots > 0 and meeting.other.knots > 0
-
-  spec are_under_power = meeting.own.kind() is :power and meeting.other.kind() is :power
+  spec are_under_power =
+    [meeting.own, meeting.other].all(one => one.kind() is :power and one.knots > 0)
   claim (meeting.ruling() == :both_turn)
     == (are_under_power and meeting.relative_bearing().abs() <= 60 and meeting.aspect().abs() <= 60)
 }
