@@ -11,6 +11,7 @@ import ./words
 
 // In dots.
 const arc_radius = 8.0
+const letter_radius = 9.0  // Any nearer, and her name could cover a letter.
 const border = 22.0
 
 const arrows = ["↑", "↗", "→", "↘", "↓", "↙", "←", "↖"]
@@ -107,7 +108,7 @@ fn put_arc_letters(edit frame: Frame, vessel: Vessel, center: Point) {
   middles: List<(Lamp, compass.Offset)> = [(:starboard, 560), (:port, -560), (:stern, 1800)]
   for (lamp, aspect) in middles {
     if not lights.shows(vessel, lamp, aspect) { continue }
-    at = around(center, direction(vessel.heading + aspect), arc_radius)
+    at = around(center, direction(vessel.heading + aspect), letter_radius)
     put(edit frame, at, lamp.color.letter, theme.lamp_style(lamp.color))
   }
 }

@@ -169,12 +169,23 @@ test "her green arc is to starboard, her red to port and her white astern, unles
   }
 }
 
-test "the cross is ahead of both vessels, unless one of them hides it" {
-  round = any_round()
+test "her name doesn't cover the letter of an arc" {
+  replay = Replay.of(Round.new(sample(:crossing_to_starboard, 14)), 0.0, :letters)
+  expect replay.cells.any(cell => cell.char == 'W')
+}
+
+test "the cross is ahead of both vessels, or beside or under one that's stopped" {
+  is_beside_her = each(false, true)
+  round = if is_beside_her { Round.new(sample(:meeting_fishing, 10)) } else { any_round() }
   encounter = round.question.encounter
   replay = Replay.of(round, 0.0)
   cross = replay.cells.first_where(cell => cell.char == '✕')
-  expect (cross is none) == (round.question.ruling is :no_risk or encounter.other.knots == 0)
+  if round.question.ruling is not :no_risk and encounter.other.knots == 0 {
+    if cross is some(place) { expect between(replay.vessel('H'), place).miles() < 9.0 }
+    return
+  }
+
+  expect (cross is none) == (round.question.ruling is :no_risk)
   if cross is some(place) {
     expect lies_toward(replay.vessel('U'), place, degrees(encounter.own.heading))
     expect between(replay.vessel('H'), place).off_the_bow(encounter.other).abs() < 45.0
