@@ -1,6 +1,9 @@
 import ./bridge { Bridge, after_heading }
 import ./compass { Offset }
 import ./progress { Outcome }
+import ./rounds { Round }
+import ./samples { sample }
+import ./situations { Situation }
 import ./vessels { Vessel }
 import ./storage
 import ./app
@@ -69,4 +72,26 @@ test "the logbook files a misread vessel under her own lights" {
   screen = bridge.press("l")
   expect after_heading(screen, "Overtaking under engine").starts_with("2/3 *")
   expect screen.contains("{title.pad_end(25)}2/3 *") and screen.count("2/3") == 2
+}
+
+test "Unknown for a lone stern light doesn't put right a miss on her other lights" {
+  // She shows it from the start as we overtake her, or only once she has passed.
+  (situation, verdict_key): (Situation, Str) = each((:overtaking, "1"), (:clear_of_power, "4"))
+  questions = List.filled_by(40, seed => sample(situation, seed))
+  question = questions.first_where(made => made.lamps(240) == [:stern])
+    else panic("some show us their sterns")
+  class = question.encounter.other.class
+  var saved = storage.Saved {}
+  saved.progress.classes[class] = Record { missed: 1, owed: 2 }
+
+  var bridge = Bridge { app: app.App.new(saved, 0), session: ui.Session.new((80, 24)) }
+  _ = bridge.press("\r")
+  for _ in 0..2 {
+    bridge.app.round = Round.new(question)
+    _ = bridge.press("wwwwub{verdict_key}\r")
+  }
+
+  logbook = bridge.press("l")
+  expect after_heading(logbook, situation.title).starts_with("2/2 ")
+  expect logbook.contains("{class.title.pad_end(25)}0/1 *")
 }
