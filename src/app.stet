@@ -1,9 +1,11 @@
 // The program's state, and what the trainee can do to it. There are no ports here.
 import random { Rng }
+import ./questions { Identity }
 import ./rounds { Grade, Round }
 import ./rules { Verdict }
 import ./storage { Change, Saved }
 import ./theme { Marks }
+import ./vessels { Class }
 
 pub type Page = welcome | on_watch | help | logbook
 
@@ -57,6 +59,16 @@ pub fn App.give_verdict(edit self, verdict: Verdict) {
         or @saved.progress.of_situation(given.outcome.situation).weight() >= 5)
   } else {
     identical(self, old self)
+  }
+
+  // A class of lights is only ever put right, or made rarer, by meeting it and naming her type.
+  claim every class: Class {
+    spec before = (old self).saved.progress.of_class(class)
+    spec after = @saved.progress.of_class(class)
+    if after.right > before.right or after.weight() < before.weight() {
+      class == @round.question.encounter.other.class
+        and @round.identification?.answer == Identity.known(class.kind)
+    }
   }
 
   if @grade is not none { return }
