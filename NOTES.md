@@ -34,8 +34,9 @@
 - Her lights are magnified. The view turns by itself to keep her in sight, even astern.
 - The replay shows both vessels holding on. What each should do is only told in words.
 - Situations and classes of lights are drawn by weight: 2 if it's new, 1 if it's mastered, and 5
-  after a miss, up to 9. Two right answers live down one miss. The answer to a lone stern light
-  counts for or against her real class.
+  after a miss, up to 9. Two right answers live down one miss.
+- A right "Unknown" counts for the situation, but for no class of lights. A guess at a lone stern
+  light counts against her real class.
 - The clock stops on the help and the logbook, and while the terminal is too small.
 - If progress can't be read or saved, the watch goes on with a warning, a damaged file is left as
   it is, and the program exits with 1.

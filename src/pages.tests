@@ -92,6 +92,6 @@ test "Unknown for a lone stern light doesn't put right a miss on her other light
   }
 
   logbook = bridge.press("l")
-  expect after_heading(logbook, situation.title).starts_with("2/2 ")
+  expect after_heading(logbook, situation.title).cut_text("  ").0 == "2/2"
   expect logbook.contains("{class.title.pad_end(25)}0/1 *")
 }

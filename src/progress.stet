@@ -14,7 +14,8 @@ pub data Record { right: Size = 0, missed: Size = 0, owed: Owed = 0 }
 
 pub data Outcome {
   situation: Situation,
-  class: Class,
+  // The lights that the identification counts for or against, if there are any.
+  class: Class?,
   is_identity_right: Bool,
   is_verdict_right: Bool,
 }
@@ -78,18 +79,20 @@ pub fn Progress.add(edit self, outcome: Outcome) {
   }
 
   // Her class goes by the identification alone.
-  claim if outcome.is_identity_right {
-    @of_class(outcome.class).weight() <= (old self).of_class(outcome.class).weight()
-  } else {
-    @of_class(outcome.class).weight() >= 5
-  }
-
-  claim every other: Class {
-    if other != outcome.class { @of_class(other) == (old self).of_class(other) }
+  claim every class: Class {
+    if outcome.class != class {
+      @of_class(class) == (old self).of_class(class)
+    } else if outcome.is_identity_right {
+      @of_class(class).weight() <= (old self).of_class(class).weight()
+    } else {
+      @of_class(class).weight() >= 5
+    }
   }
 
   @situations[outcome.situation] = @of_situation(outcome.situation).after(outcome.is_right())
-  @classes[outcome.class] = @of_class(outcome.class).after(outcome.is_identity_right)
+  if outcome.class is some(class) {
+    @classes[class] = @of_class(class).after(outcome.is_identity_right)
+  }
 }
 
 pub fn Progress.next_question(self, edit rng: Rng) -> Question {

@@ -70,15 +70,23 @@ pub fn Round.grade(self, verdict: Verdict) -> Grade? {
     grade.verdict == verdict
       and grade.identification == @identification
       and grade.outcome.situation == Situation.of(@question)
-      and grade.outcome.class == @question.encounter.other.class
+      and if grade.outcome.is_identity_right and grade.identification.answer is :unknown {
+        grade.outcome.class is none
+      } else {
+        grade.outcome.class == @question.encounter.other.class
+      }
   }
 
   if @next_step() is not :give_verdict { return none }
   identification = try @identification
+  is_identity_right = @question.accepts(identification.answer, identification.second)
+
+  // Knowing a lone stern light for what it is says nothing about knowing her other lights.
+  is_rightly_unknown = is_identity_right and identification.answer is :unknown
   outcome = Outcome {
     situation: Situation.of(@question),
-    class: @question.encounter.other.class,
-    is_identity_right: @question.accepts(identification.answer, identification.second),
+    class: if is_rightly_unknown { none } else { @question.encounter.other.class },
+    is_identity_right,
     is_verdict_right: verdict == @question.ruling.verdict(),
   }
 
