@@ -1,4 +1,5 @@
 import ./lights { Color }
+import ./questions { Question, Second }
 import ./reckoning { Leg, degrees, her_to_us, us_to_her }
 import ./samples { sample }
 import ./situations { Situation }
@@ -27,6 +28,28 @@ test "both vessels stay on the chart, and north is up" {
 test "a cross marks where they would collide, and only then" {
   expect drawn(Round.new(sample(:head_on)), 1.0).contains("✕")
   expect not drawn(Round.new(sample(:clear_of_power)), 1.0).contains("✕")
+}
+
+// What's between the captions on the smallest chart, when the verdict came at this second.
+fn smallest(question: Question, second: Second, part: F64) -> Text {
+  var round = Round.new(question)
+  round.advance(second)
+  round.take_bearing()
+  drawn(round, part, (34, 15)).lines()[1..14].join("\n")
+}
+
+test "the cross isn't hidden by her name, or by a vessel that's stopped" {
+  question = each(sample(:overtaking, 0), sample(:meeting_fishing, 10))
+  expect smallest(question, 120, 1.0).contains("✕")
+}
+
+test "our vessel doesn't hide the letter of her red arc" {
+  expect smallest(sample(:crossing_to_starboard, 55), 240, 1.0).replace("HER", "").contains("R")
+}
+
+test "her arrow doesn't hide ours" {
+  chart = smallest(sample(:overtaken, 10159), 240, 1.0)
+  expect arrows.sum(arrow => chart.count(arrow)) == 2
 }
 
 test "the caption gives the lights that we saw" {
