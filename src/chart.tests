@@ -52,6 +52,23 @@ test "her arrow doesn't hide ours" {
   expect arrows.sum(arrow => chart.count(arrow)) == 2
 }
 
+test "at any moment, the smallest chart has both vessels, their names, the cross and the letters" (
+  seed: u32,
+  last_bearing: Second,
+) {
+  question = sample(each(Situation.all), seed)
+  is_making_way = question.encounter.other.knots > 0
+  for tenths in 0..=10 {
+    chart = smallest(question, last_bearing, F64(tenths) / 10.0)
+    expect arrows.sum(arrow => chart.count(arrow)) + chart.count("•") == 2
+    expect chart.count("US") == 1 and chart.count("HER") == 1
+    expect chart.count("✕") == if question.ruling is :no_risk { 0 } else { 1 }
+    for color in Color.all {
+      expect chart.replace("HER", "").count(color.letter) == if is_making_way { 1 } else { 0 }
+    }
+  }
+}
+
 test "the caption gives the lights that we saw" {
   round = Round.new(sample(each(Situation.all)))
   letters = round.question.lamps(0).map(lamp => lamp.color.letter).join(" ")
