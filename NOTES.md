@@ -32,7 +32,8 @@
   "Unknown" is judged by the lights that showed when it was given.
 - The identification can be changed until the verdict is given. A round is right only if both are.
 - Her lights are magnified. The view turns by itself to keep her in sight, even astern.
-- The replay shows both vessels holding on. What each should do is only told in words.
+- The replay shows both vessels holding on. What each should do is only told in words. A cross
+  marks where they would collide, or the next free place on our course if a vessel is drawn there.
 - Situations and classes of lights are drawn by weight: 2 if it's new, 1 if it's mastered, and 5
   after a miss, up to 9. Two right answers live down one miss.
 - A right "Unknown" counts for the situation, but for no class of lights. A guess at a lone stern

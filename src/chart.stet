@@ -11,7 +11,7 @@ import ./words
 
 // In dots.
 const arc_radius = 8.0
-const letter_radius = 9.0  // Any nearer, and her name could cover a letter.
+const letter_radius = 9.0  // Any nearer, and her name could crowd a letter out.
 const border = 22.0
 
 const arrows = ["↑", "↗", "→", "↘", "↓", "↙", "←", "↖"]
@@ -19,6 +19,9 @@ const deck_lamps: [Lamp; 3] = [:stern, :starboard, :port]
 
 const our_track = theme.on_night(:rgb(110, 180, 255))
 const her_track = theme.on_night(:rgb(255, 200, 90))
+
+// Text on the chart, and the places where it may go, best first.
+data Symbol { text: Text, style: Style, places: List<Point> }
 
 data Projection { center: Vector, middle: Point, dots_per_mile: F64 }
 
@@ -70,14 +73,21 @@ pub fn draw(edit frame: Frame, round: Round, part: F64, marks: Marks) {
   plot_track(edit plot, hers.map(position => projection.point(position)), her_track)
   plot_arcs(edit plot, encounter.other, her)
   plot.paint(edit frame)
-  if marks is :letters { put_arc_letters(edit frame, encounter.other, her) }
 
+  // What matters most has the first choice of place.
+  away_from_her = compass.reciprocal(encounter.bearing(nearest(now)))
+  var symbols: List<Symbol> = [
+    marker(encounter.other, [her], her_track),
+    marker(encounter.own, along(us, away_from_her), our_track),
+  ]
   if round.question.ruling is not :no_risk {
-    put(edit frame, projection.point(ours[2]), "✕", theme.strong)
+    places = along(projection.point(ours[2]), encounter.own.heading)
+    symbols.push(Symbol { text: "✕", style: theme.strong, places })
   }
 
-  put_vessel(edit frame, encounter.own, us, her, "US", our_track)
-  put_vessel(edit frame, encounter.other, her, us, "HER", her_track)
+  symbols += [name("HER", her, us, her_track), name("US", us, her, our_track)]
+  if marks is :letters { symbols += arc_letters(encounter.other, her) }
+  put_apart(edit frame, symbols)
   put_captions(edit frame, round, nearest(now))
 }
 
@@ -104,30 +114,60 @@ fn plot_arcs(edit plot: Plot, vessel: Vessel, center: Point) {
   }
 }
 
-fn put_arc_letters(edit frame: Frame, vessel: Vessel, center: Point) {
-  middles: List<(Lamp, compass.Offset)> = [(:starboard, 560), (:port, -560), (:stern, 1800)]
-  for (lamp, aspect) in middles {
-    if not lights.shows(vessel, lamp, aspect) { continue }
-    at = around(center, direction(vessel.heading + aspect), letter_radius)
-    put(edit frame, at, lamp.color.letter, theme.lamp_style(lamp.color))
-  }
-}
-
-fn put(edit frame: Frame, point: Point, text: Str, style: Style) {
-  (column, row) = point.cell()
-  frame.put(column - text.char_count() / 2, row, text, style)
+// A point, and then the next few beyond it in this direction.
+fn along(start: Point, toward: Direction) -> List<Point> {
+  List.filled_by(8, step => around(start, toward, F64(step)))
 }
 
 fn arrow(toward: Direction) -> Str { arrows[(toward + 225) / 450 % 8] }
 
-// The name goes above or below her, whichever is away from the other vessel.
-fn put_vessel(edit frame: Frame, vessel: Vessel, at: Point, other: Point, name: Str, style: Style) {
-  marker = Style { ..style, bold: true, reverse: true }
-  put(edit frame, at, if vessel.is_making_way() { arrow(vessel.heading) } else { "•" }, marker)
-  put(edit frame, Point { ..at, y: at.y + if at.y < other.y { -4.0 } else { 4.0 } }, name, Style {
-    ..style,
-    bold: true,
-  })
+fn marker(vessel: Vessel, take places: List<Point>, style: Style) -> Symbol {
+  text = if vessel.is_making_way() { arrow(vessel.heading) } else { "•" }
+  Symbol { text, style: Style { ..style, bold: true, reverse: true }, places }
+}
+
+// Each letter goes in the middle of its arc, or else further along it.
+fn arc_letters(vessel: Vessel, center: Point) -> List<Symbol> {
+  middles: List<(Lamp, compass.Offset)> = [(:starboard, 560), (:port, -560), (:stern, 1800)]
+  var letters = List<Symbol>()
+  for (lamp, aspect) in middles {
+    if not lights.shows(vessel, lamp, aspect) { continue }
+    places = [0, 200, -200, 400, -400].map(shift => {
+      around(center, direction(vessel.heading + aspect + shift), letter_radius)
+    })
+
+    letters.push(Symbol { text: lamp.color.letter, style: theme.lamp_style(lamp.color), places })
+  }
+
+  letters
+}
+
+// A name goes above or below its vessel, and if it can, on the side away from the other.
+fn name(text: Str, at: Point, other: Point, style: Style) -> Symbol {
+  away = if at.y < other.y { -4.0 } else { 4.0 }
+  places = [0.0, -4.0, 4.0].flat_map(aside => [away, -away].map(down => {
+    Point { x: at.x + aside, y: at.y + down }
+  }))
+
+  Symbol { text, style: Style { ..style, bold: true }, places }
+}
+
+// Puts each symbol in the first of its places where it hides none of those before it, or in its
+// best place if they're all taken.
+fn put_apart(edit frame: Frame, symbols: [Symbol]) {
+  var taken = Set<(Int, Int)>()
+  for symbol in symbols {
+    choices = symbol.places.map(place => cells_under(symbol.text, place))
+    cells = choices.first_where(cells => cells.all(cell => not taken.has(cell))) else choices[0]
+    frame.put(cells[0].0, cells[0].1, symbol.text, symbol.style)
+    taken.extend(cells)
+  }
+}
+
+fn cells_under(text: Str, middle: Point) -> List<(Int, Int)> {
+  (column, row) = middle.cell()
+  width = text.char_count()
+  List.filled_by(width, index => (column - width / 2 + index, row))
 }
 
 fn put_captions(edit frame: Frame, round: Round, second: Int) {

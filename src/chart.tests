@@ -214,14 +214,14 @@ test "her name doesn't cover the letter of an arc" {
   expect replay.cells.any(cell => cell.char == 'W')
 }
 
-test "the cross is ahead of both vessels, or beside or under one that's stopped" {
+test "the cross is ahead of both vessels, or beside one that's stopped" {
   is_beside_her = each(false, true)
   round = if is_beside_her { Round.new(sample(:meeting_fishing, 10)) } else { any_round() }
   encounter = round.question.encounter
   replay = Replay.of(round, 0.0)
   cross = replay.cells.first_where(cell => cell.char == '✕')
   if round.question.ruling is not :no_risk and encounter.other.knots == 0 {
-    if cross is some(place) { expect between(replay.vessel('H'), place).miles() < 9.0 }
+    expect cross is some(place) and between(replay.vessel('H'), place).miles() < 9.0
     return
   }
 
