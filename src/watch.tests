@@ -64,3 +64,10 @@ test "the identification that's marked as chosen is the last one given" {
   marked = bridge.render().runs().flat_map(row => row.filter(run => run.style.reverse))
   expect marked.map(run => run.text).join("") == chosen
 }
+
+test "a ship that has passed and is drawing away isn't said to be closing" {
+  var bridge = Bridge.new(71)
+  encounter = bridge.app.round.question.encounter
+  expect us_to_her(encounter, 240).miles() > us_to_her(encounter, 0).miles()
+  expect not bridge.press("wwww").contains("closing")
+}
