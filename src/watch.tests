@@ -71,3 +71,16 @@ test "a ship that has passed and is drawing away isn't said to be closing" {
   expect us_to_her(encounter, 240).miles() > us_to_her(encounter, 0).miles()
   expect not bridge.press("wwww").contains("closing")
 }
+
+test "she's said to be closing while her range falls, and opening while it grows" {
+  question = sample(each(Situation.all), each(0..8))
+  var bridge = Bridge.asking(question)
+  for second in 0..=240 by 20 {
+    ranges = [-1, 0, 1].map(step => us_to_her(question.encounter, second + step).miles())
+    screen = bridge.press("")
+    expect screen.contains("closing") != screen.contains("opening")
+    if ranges[0] > ranges[1] > ranges[2] { expect screen.contains("closing") }
+    if ranges[0] < ranges[1] < ranges[2] { expect screen.contains("opening") }
+    bridge.app.round.advance(20)
+  }
+}
