@@ -23,6 +23,7 @@
 - There's no risk if they pass half a mile apart, or a mile for a ship, and her bearing has moved 5°
   by 2:00. Anything between that and a collision is thrown out.
 - She's closing when first seen, and stays between a quarter of a mile and 2 miles off until 4:00.
+  Until she's identified, the helm says whether she's closing or opening.
 - A collision course within 10° of the overtaking limit is thrown out. So is one between two
   power-driven vessels that's neither within 2° of head-on nor at least 15° off both bows.
 - Two sailing vessels meet under Rule 12 only if her sidelight and the wind give away her tack.

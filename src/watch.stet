@@ -92,8 +92,9 @@ fn verdict_choices(edit app: App) {
 }
 
 fn prompt(round: Round) -> Text {
+  is_closing = F64(round.second) < round.question.approach.second
   task: Text = match round.next_step() {
-    :identify => "Lights, and closing. What is she?"
+    :identify => "Lights, and {if is_closing { "closing" } else { "opening" }}. What is she?"
     :wait =>
       "Watch her until {words.minutes_and_seconds(settling_time)}, then take another bearing."
     :take_bearing => "Press B for a bearing. Has it changed?"
