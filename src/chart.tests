@@ -190,6 +190,27 @@ test "each track is in its vessel's color and on her course, and the bearing run
   }
 }
 
+test "a track is solid astern of its vessel, and dotted ahead" {
+  // The replay of a collision course ends half way, so the two parts are equally long.
+  round = Round.new(sample(:crossing_to_starboard, each(0..4)))
+  encounter = round.question.encounter
+  (initial, vessel) = each(('U', encounter.own), ('H', encounter.other))
+  replay = Replay.of(round, 1.0)
+  marker = replay.vessel(initial)
+  var ahead = 0, astern = 0
+  for cell in replay.cells {
+    if cell.style.color != marker.style.color or cell.style.bold { continue }
+    dots = Int(u32(Int(cell.char) - 0x2800).count_ones())
+    if between(marker, cell).off_the_bow(vessel).abs() < 90.0 {
+      ahead += dots
+    } else {
+      astern += dots
+    }
+  }
+
+  expect ahead > 0 and astern > 2 * ahead
+}
+
 test "her green arc is to starboard, her red to port and her white astern, unless she's stopped" {
   round = any_round()
   other = round.question.encounter.other
