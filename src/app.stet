@@ -57,6 +57,8 @@ pub fn App.give_verdict(edit self, verdict: Verdict) {
       and @unsaved == old @unsaved + [Change.graded(given.outcome)]
       and (given.outcome.is_right()
         or @saved.progress.of_situation(given.outcome.situation).weight() >= 5)
+      and (given.outcome.is_identity_right
+        or @saved.progress.of_class(@round.question.encounter.other.class).weight() >= 5)
   } else {
     identical(self, old self)
   }

@@ -66,12 +66,13 @@ pub fn Progress.of_situation(self, situation: Situation) -> Record {
 pub fn Progress.of_class(self, class: Class) -> Record { @classes.get(class) else Record {} }
 
 pub fn Progress.add(edit self, outcome: Outcome) {
-  // A miss raises the situation's weight to at least 5 and up to 9. A right answer never raises it.
+  // A miss raises the situation's weight to at least 5 and up to 9. It adds no more than two right
+  // answers take off.
   spec before = (old self).of_situation(outcome.situation).weight()
   claim if outcome.is_right() {
-    @of_situation(outcome.situation).weight() <= before
+    @of_situation(outcome.situation).weight() == max(before - 2, 1)
   } else {
-    @of_situation(outcome.situation).weight() >= min(max(before + 1, 5), 9)
+    min(max(before + 1, 5), 9) <= @of_situation(outcome.situation).weight() <= before + 4
   }
 
   claim every other: Situation {
@@ -83,9 +84,9 @@ pub fn Progress.add(edit self, outcome: Outcome) {
     if outcome.class != class {
       @of_class(class) == (old self).of_class(class)
     } else if outcome.is_identity_right {
-      @of_class(class).weight() <= (old self).of_class(class).weight()
+      @of_class(class).weight() == max((old self).of_class(class).weight() - 2, 1)
     } else {
-      @of_class(class).weight() >= 5
+      5 <= @of_class(class).weight() <= (old self).of_class(class).weight() + 4
     }
   }
 
