@@ -37,6 +37,7 @@ const steps = [
   "Rule 15  Power crosses power: give way to the vessel on your starboard side.",
   "Rule 12  Sail meets sail: port tack gives way, or on one tack, the vessel",
   "         to windward. Work out her tack from her sidelight and the wind.",
+  "         She can't be sailing within 45° of it.",
 ]
 
 fn title(text: Str) { ui.label(text, style: theme.accent) }

@@ -43,6 +43,7 @@ test "the help gives the rules in the order and the sense that they're graded in
     "Rule 14 Power meets power head-on: both turn to starboard",
     "Rule 15 Power crosses power: give way to the vessel on your starboard side",
     "Rule 12 Sail meets sail: port tack gives way, or on one tack, the vessel to windward",
+    "from her sidelight and the wind. She can't be sailing within 45° of it",
   ].map(rule => help.find_bytes(rule) else panic("the help doesn't say: {rule}"))
   expect positions.is_sorted()
 }
