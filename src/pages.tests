@@ -96,3 +96,19 @@ test "Unknown for a lone stern light doesn't put right a miss on her other light
   expect after_heading(logbook, situation.title).cut_text("  ").0 == "2/2"
   expect logbook.contains("{class.title.pad_end(25)}0/1 *")
 }
+
+// The score on this line of the logbook, such as "1/2 *".
+fn score(logbook: Str, title: Str) -> Text {
+  (_, some(rest)) = logbook.cut_text("{title}  ") else panic("no {title} in {logbook}")
+  rest.cut('\n').0.trim().cut_text("  ").0
+}
+
+test "a guess at a lone stern light isn't marked against lights that she never showed" {
+  var bridge = Bridge.new(89)
+  question = bridge.app.round.question
+  expect question.encounter.other.class is :motor_boat and question.lamps(0) == [:stern]
+
+  logbook = bridge.press("pwwb1l")
+  expect score(logbook, Situation.of(question).title) == "0/1 *"
+  expect score(logbook, "Power, under 50 m") == "-"
+}
