@@ -73,6 +73,13 @@ pub fn App.give_verdict(edit self, verdict: Verdict) {
     }
   }
 
+  // The logbook marks the trainee only on lights that they were shown.
+  claim every class: Class {
+    if @saved.progress.of_class(class) != (old self).saved.progress.of_class(class) {
+      class == @round.question.encounter.other.class and @round.question.lamps(0) != [:stern]
+    }
+  }
+
   if @grade is not none { return }
   grade = @round.grade(verdict) else return
   @change(:graded(grade.outcome))
