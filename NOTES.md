@@ -8,8 +8,6 @@
   the trainee's vessel is always under command. The rules are silent or disputed on the rest.
 - **How exact is "exactly"?** The arcs are Rule 21's, except that each sidelight shows 2° across the
   bow. Annex I allows 1° to 3°, and without it nobody would ever see both.
-- **Should a lone stern light have a line of its own in the logbook?** It has none, so a guess at
-  one counts against her real class, though the trainee never saw that class's other lights.
 - **Should overtaking be drawn so that Rule 13 decides more often?** We can only overtake what's
   slower, so in about 85% of "Overtaking under sail" she's fishing or not under command, and we'd
   give way anyhow. She's power-driven in about 2%.
@@ -21,6 +19,7 @@
 4. With a risk of collision, the two vessels are never both told to stand on.
 5. I can answer every graded question from the screen, even if I can't tell red from green.
 6. What I get wrong comes back more often, and nothing stops coming back.
+7. The logbook marks me only on lights that I was shown.
 
 ## Other rules
 - The lookout takes the first bearing, at 0:00. The log shows that one and the latest two.
@@ -42,7 +41,10 @@
   marks where they would collide, or the next free place on our course if a vessel is drawn there.
 - Situations and classes of lights are drawn by weight: 2 if it's new, 1 if it's mastered, and 5
   after a miss, up to 9. Two right answers live down one miss.
-- A right "Unknown" counts for the situation, but for no class of lights.
+- If a lone stern light is all that she shows at 0:00, the identification counts on the logbook's
+  "Lone stern light" line, right or wrong, and for no class. Otherwise it counts for her class,
+  except that a right "Unknown" then counts on no line under Lights.
+- Progress that was saved without the "Lone stern light" line opens with that line empty.
 - The clock stops on the help and the logbook, and while the terminal is too small.
 - If progress can't be read or saved, the watch goes on with a warning, a damaged file is left as
   it is, and the program exits with 1. An answer that couldn't be saved isn't tried again.

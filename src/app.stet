@@ -58,7 +58,7 @@ pub fn App.give_verdict(edit self, verdict: Verdict) {
       and (given.outcome.is_right()
         or @saved.progress.of_situation(given.outcome.situation).weight() >= 5)
       and (given.outcome.is_identity_right
-        or @saved.progress.of_class(@round.question.encounter.other.class).weight() >= 5)
+        or @saved.progress.of_sighting(@round.question.sighting()).weight() >= 5)
   } else {
     identical(self, old self)
   }
@@ -78,6 +78,10 @@ pub fn App.give_verdict(edit self, verdict: Verdict) {
     if @saved.progress.of_class(class) != (old self).saved.progress.of_class(class) {
       class == @round.question.encounter.other.class and @round.question.lamps(0) != [:stern]
     }
+  }
+
+  claim if @saved.progress.lone_stern_light != (old self).saved.progress.lone_stern_light {
+    @round.question.lamps(0) == [:stern]
   }
 
   if @grade is not none { return }

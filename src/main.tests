@@ -3,6 +3,7 @@ import sockets { FakeSignals }
 import system { FakeDisk, FakeEnv, FakeLog, FakeStdin, FakeStdout }
 import tasks
 import unix { FakeTerminal }
+import ./bridge { Bridge }
 import ./situations { Situation }
 
 const progress_file = "home/.local/state/night-watch/progress.json"
@@ -104,8 +105,7 @@ test "the watch goes on with a warning if there's no folder for progress" {
 test "a damaged progress file is left alone, and the watch goes on" {
   run_as_written()
   damaged = each("shopping list", `{"progress":{},"from_a_later_version":1}`)
-  io.make_folders("home/.local/state/night-watch")
-  Fs.files[progress_file] = copy damaged.bytes
+  write_progress(damaged)
   Stdin.after(1s, "\rpwwb1")
   Stdin.after(2s, "q")
   expect main() == 1 and Fs.files[progress_file] == damaged
@@ -118,4 +118,23 @@ test "it says so if the disk is full" {
   Stdin.after(1s, "\rpwwb1")
   Stdin.after(2s, "q")
   expect main() == 1 and Log.lines.any(line => line.contains("wasn't saved"))
+}
+
+fn write_progress(contents: Str) {
+  io.make_folders("home/.local/state/night-watch")
+  Fs.files[progress_file] = copy contents.bytes
+}
+
+test "progress from before lone stern lights had a line opens with every count kept" {
+  run_as_written()
+  write_progress(
+    `{"progress":{"situations":[["overtaking",{"right":0,"missed":1,"owed":2}]],`
+      + `"classes":[["motor_boat",{"right":0,"missed":1,"owed":2}]]},"wants_letters":false}`
+  )
+
+  var bridge = Bridge { app: load(0), session: ui.Session.new((80, 20)) }
+  logbook = bridge.press("l").words().list().join(" ")
+  expect bridge.app.warning is none
+  expect logbook.contains("Overtaking under engine 0/1 *")
+  expect logbook.contains("Power, under 50 m 0/1 *") and logbook.contains("Lone stern light -")
 }

@@ -90,6 +90,7 @@ pub fn logbook(progress: Progress) {
     ui.column(width: :fill, () => {
       title("Lights".pad_end(25) + "Right")
       for class in Class.all { entry(class.title.pad_end(25), progress.of_class(class)) }
+      entry("Lone stern light".pad_end(25), progress.lone_stern_light)
       ui.label("")
       ui.text(
         "* Missed lately. It comes up more often until you've put it right.",

@@ -1,6 +1,7 @@
 import ./bridge { Bridge, after_heading }
 import ./compass { Offset }
 import ./progress { Outcome }
+import ./questions { Question }
 import ./rounds { Round }
 import ./samples { sample }
 import ./situations { Situation }
@@ -63,7 +64,7 @@ test "the logbook files a misread vessel under her own lights" {
   for is_identity_right in [true, true, false] {
     saved.progress.add(Outcome {
       situation: :overtaking,
-      class,
+      sighting: :class(class),
       is_identity_right,
       is_verdict_right: true,
     })
@@ -111,4 +112,55 @@ test "a guess at a lone stern light isn't marked against lights that she never s
   logbook = bridge.press("pwwb1l")
   expect score(logbook, Situation.of(question).title) == "0/1 *"
   expect score(logbook, "Power, under 50 m") == "-"
+}
+
+fn sample_where(situation: Situation, is_wanted: fn(Question) -> Bool) -> Question {
+  for seed in 0..500 {
+    question = sample(situation, seed)
+    if is_wanted(question) { return question }
+  }
+
+  panic("it never came up")
+}
+
+// Plays a round with these keys, and returns the logbook after it.
+fn logbook_after(edit bridge: Bridge, question: Question, keys: Str) -> Text {
+  bridge.app.round = Round.new(question)
+  logbook = bridge.press("{keys}\rl")
+  _ = bridge.press("l")
+  logbook
+}
+
+test "a lone stern light has a line of its own, which only a right Unknown lives down" {
+  astern = sample_where(:overtaking, made => made.encounter.other.class is :motor_boat)
+  ahead = sample_where(:head_on, made => made.encounter.other.class is :motor_boat)
+  var bridge = Bridge.new(0, (80, 20))
+  var logbook = logbook_after(edit bridge, astern, "pwwb1")
+  expect score(logbook, "Lone stern light") == "0/1 *"
+  expect score(logbook, "Power, under 50 m") == "-"
+  expect score(logbook, "Overtaking under engine") == "0/1 *"
+
+  for _ in 0..2 { logbook = logbook_after(edit bridge, ahead, "pwwb3") }
+  expect score(logbook, "Lone stern light") == "0/1 *"
+  expect score(logbook, "Power, under 50 m") == "2/2"
+
+  for expected in ["1/2 *", "2/3"] {
+    logbook = logbook_after(edit bridge, astern, "uwwb1")
+    expect score(logbook, "Lone stern light") == expected
+    expect score(logbook, "Power, under 50 m") == "2/2"
+  }
+}
+
+test "a vessel that first showed what she is never counts as a lone stern light" {
+  trawler = sample_where(:overtaking, made => made.encounter.other.class is :trawler)
+  yacht =
+    sample_where(:clear_of_sail, made => made.lamps(0) == [:port] and made.lamps(240) == [:stern])
+  var bridge = Bridge.new()
+  _ = logbook_after(edit bridge, trawler, "uwwb1")
+  var logbook = logbook_after(edit bridge, yacht, "wwwwub4")
+  expect score(logbook, "Trawling") == "0/1 *" and score(logbook, "Clear of sail") == "1/1"
+  expect score(logbook, "Sailing") == "-" and score(logbook, "Lone stern light") == "-"
+
+  logbook = logbook_after(edit bridge, yacht, "wwwwpb4")
+  expect score(logbook, "Sailing") == "0/1 *" and score(logbook, "Lone stern light") == "-"
 }

@@ -1,7 +1,7 @@
 // How the trainee has done so far, which decides what they meet next.
 import json { Json }
 import random { Rng }
-import ./questions { Question }
+import ./questions { Question, Sighting }
 import ./situations { Situation }
 import ./vessels { Class }
 
@@ -15,7 +15,7 @@ pub data Record { right: Size = 0, missed: Size = 0, owed: Owed = 0 }
 pub data Outcome {
   situation: Situation,
   // The lights that the identification counts for or against, if there are any.
-  class: Class?,
+  sighting: Sighting?,
   is_identity_right: Bool,
   is_verdict_right: Bool,
 }
@@ -23,6 +23,7 @@ pub data Outcome {
 pub data Progress {
   situations: Map<Situation, Record> = Map(),
   classes: Map<Class, Record> = Map(),
+  lone_stern_light: Record = Record {},
 }
 
 pub Progress is Json
@@ -65,6 +66,13 @@ pub fn Progress.of_situation(self, situation: Situation) -> Record {
 
 pub fn Progress.of_class(self, class: Class) -> Record { @classes.get(class) else Record {} }
 
+pub fn Progress.of_sighting(self, sighting: Sighting) -> Record {
+  match sighting {
+    :class(class) => @of_class(class)
+    :lone_stern_light => @lone_stern_light
+  }
+}
+
 pub fn Progress.add(edit self, outcome: Outcome) {
   // A miss raises the situation's weight to at least 5 and up to 9. It adds no more than two right
   // answers take off.
@@ -79,20 +87,24 @@ pub fn Progress.add(edit self, outcome: Outcome) {
     if other != outcome.situation { @of_situation(other) == (old self).of_situation(other) }
   }
 
-  // Her class goes by the identification alone.
-  claim every class: Class {
-    if outcome.class != class {
-      @of_class(class) == (old self).of_class(class)
+  // Her lights go by the identification alone.
+  claim every sighting: Sighting {
+    spec earlier = (old self).of_sighting(sighting)
+    if outcome.sighting != sighting {
+      @of_sighting(sighting) == earlier
     } else if outcome.is_identity_right {
-      @of_class(class).weight() == max((old self).of_class(class).weight() - 2, 1)
+      @of_sighting(sighting).weight() == max(earlier.weight() - 2, 1)
     } else {
-      5 <= @of_class(class).weight() <= (old self).of_class(class).weight() + 4
+      5 <= @of_sighting(sighting).weight() <= earlier.weight() + 4
     }
   }
 
   @situations[outcome.situation] = @of_situation(outcome.situation).after(outcome.is_right())
-  if outcome.class is some(class) {
-    @classes[class] = @of_class(class).after(outcome.is_identity_right)
+  sighting = outcome.sighting else return
+  record = @of_sighting(sighting).after(outcome.is_identity_right)
+  match sighting {
+    :class(class) => @classes[class] = record
+    :lone_stern_light => @lone_stern_light = record
   }
 }
 

@@ -1,5 +1,10 @@
 fn outcome(situation: Situation, class: Class, is_right: Bool) -> Outcome {
-  Outcome { situation, class, is_identity_right: is_right, is_verdict_right: is_right }
+  Outcome {
+    situation,
+    sighting: :class(class),
+    is_identity_right: is_right,
+    is_verdict_right: is_right,
+  }
 }
 
 fn all_mastered() -> Progress {

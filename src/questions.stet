@@ -3,7 +3,7 @@ import ./compass { Direction, Offset, turn }
 import ./lights { Lamp, sidelight_arc }
 import ./motion { Approach, Encounter }
 import ./rules { Meeting, Ruling }
-import ./vessels { Kind, Vessel }
+import ./vessels { Class, Kind, Vessel }
 
 // Times are in seconds at sea, from when her lights are first seen.
 pub const last_second = 240
@@ -27,6 +27,12 @@ const max_seconds_to_approach = 1200.0
 
 // What can be told about her from her lights.
 pub type Identity = known(Kind) | unknown
+
+// The lights that she shows when she's first seen. A lone stern light belongs to no one class.
+pub type Sighting = class(Class) | lone_stern_light
+
+pub const sightings: List<Sighting> =
+  Class.all.map(class => Sighting.class(class)) + [Sighting.lone_stern_light]
 
 pub type Question {
   pub readonly encounter: Encounter,
@@ -93,6 +99,17 @@ pub fn Question.lamps(self, second: Second) -> List<Lamp> {
 }
 
 pub fn Question.identity(self, second: Second) -> Identity { identity(@meeting(second)) }
+
+pub fn Question.sighting(self) -> Sighting {
+  claim result
+    == if @lamps(0) == [:stern] {
+      Sighting.lone_stern_light
+    } else {
+      Sighting.class(@encounter.other.class)
+    }
+
+  if @identity(0) is :unknown { :lone_stern_light } else { :class(@encounter.other.class) }
+}
 
 // Once she has turned her stern to us, it's right either to remember her or to say that the light
 // alone doesn't tell.

@@ -1,6 +1,6 @@
 // One vessel, from when her lights are first seen until the trainee gives a verdict.
 import ./progress { Outcome }
-import ./questions { Identity, Question, Second, last_second, settling_time }
+import ./questions { Identity, Question, Second, Sighting, last_second, settling_time }
 import ./rules { Verdict }
 import ./situations { Situation }
 
@@ -70,10 +70,12 @@ pub fn Round.grade(self, verdict: Verdict) -> Grade? {
     grade.verdict == verdict
       and grade.identification == @identification
       and grade.outcome.situation == Situation.of(@question)
-      and if grade.outcome.is_identity_right and grade.identification.answer is :unknown {
-        grade.outcome.class is none
+      and if @question.lamps(0) == [:stern] {
+        grade.outcome.sighting == Sighting.lone_stern_light
+      } else if grade.outcome.is_identity_right and grade.identification.answer is :unknown {
+        grade.outcome.sighting is none
       } else {
-        grade.outcome.class == @question.encounter.other.class
+        grade.outcome.sighting == Sighting.class(@question.encounter.other.class)
       }
   }
 
@@ -81,11 +83,12 @@ pub fn Round.grade(self, verdict: Verdict) -> Grade? {
   identification = try @identification
   is_identity_right = @question.accepts(identification.answer, identification.second)
 
-  // Knowing a lone stern light for what it is says nothing about knowing her other lights.
+  // A right "Unknown" once she has turned her stern to us says nothing about her first lights.
+  sighting = @question.sighting()
   is_rightly_unknown = is_identity_right and identification.answer is :unknown
   outcome = Outcome {
     situation: Situation.of(@question),
-    class: if is_rightly_unknown { none } else { @question.encounter.other.class },
+    sighting: if is_rightly_unknown and sighting is :class(_) { none } else { sighting },
     is_identity_right,
     is_verdict_right: verdict == @question.ruling.verdict(),
   }

@@ -8,7 +8,7 @@ with Env = FakeEnv { vars: Map.of_pairs([("HOME", "home")]), arguments: [] },
 
 const miss = Change.graded(Outcome {
   situation: :head_on,
-  class: :ship,
+  sighting: :class(:ship),
   is_identity_right: true,
   is_verdict_right: false,
 })
