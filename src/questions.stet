@@ -54,20 +54,27 @@ pub type Question {
     @approach.miles <= 0.03
   }
 
+// The ruling that this encounter has, if it makes a question at all. This is far quicker than
+// `Question.of`, which goes on to look at every second.
+pub fn ruling_if_fair(encounter: Encounter) -> Ruling? {
+  approach = try encounter.closest_approach()
+  if not 0.0 < approach.second <= max_seconds_to_approach { return none }
+
+  if approach.miles <= max_collision_distance {
+    encounter.meeting(encounter.bearing(0)).ruling()
+  } else if approach.miles >= safe_distance(encounter.other) {
+    :no_risk
+  } else {
+    none
+  }
+}
+
 // Returns none if the encounter is borderline, or the rules don't settle it.
 pub fn Question.of(encounter: Encounter) -> Question? {
   claim if result is some(question) { identical(question.encounter, encounter) }
 
   approach = try encounter.closest_approach()
-  if not 0.0 < approach.second <= max_seconds_to_approach { return none }
-
-  ruling: Ruling = if approach.miles <= max_collision_distance {
-    try encounter.meeting(encounter.bearing(0)).ruling()
-  } else if approach.miles >= safe_distance(encounter.other) {
-    :no_risk
-  } else {
-    return none
-  }
+  ruling = try ruling_if_fair(encounter)
 
   var bearings = List<Direction>()
   for second in 0..last_second + 1 {

@@ -59,14 +59,15 @@ const own_classes: List<Class> = [:motor_boat, :motor_boat, :yacht, :yacht, :tra
 // `class_weights`, which has a positive weight for each of `Class.all`.
 pub fn make_question(situation: Situation, class_weights: [F64], edit rng: Rng) -> Question {
   require class_weights.size == Class.all.size
+  claim Situation.of(result) == situation
 
   loop {
     own = random_vessel(rng.choice(own_classes) else panic("there are classes"), edit rng)
     her_class = Class.all[rng.weighted(class_weights) else panic("the weights are positive")]
     encounter = propose(own, random_vessel(her_class, edit rng), edit rng)
-    if Question.of(encounter) is some(question) and Situation.of(question) == situation {
-      return question
-    }
+    ruling = questions.ruling_if_fair(encounter) else continue
+    if classify(ruling, own.kind(), encounter.other.kind()) != situation { continue }
+    if Question.of(encounter) is some(question) { return question }
   }
 }
 
