@@ -39,8 +39,9 @@
 - Her lights are magnified. The view turns by itself to keep her in sight, even astern.
 - The replay shows both vessels holding on. What each should do is only told in words. A cross
   marks where they would collide, or the next free place on our course if a vessel is drawn there.
-- Situations and classes of lights are drawn by weight: 2 if it's new, 1 if it's mastered, and 5
-  after a miss, up to 9. Two right answers live down one miss.
+- Situations and the logbook's lines under Lights are drawn by weight: 2 if it's new, 1 if it's
+  mastered, and 5 after a miss, up to 9. Two right answers live down one miss. A vessel that's first
+  seen as a lone stern light goes by that line's weight, and not by her class's.
 - If a lone stern light is all that she shows at 0:00, the identification counts on the logbook's
   "Lone stern light" line, right or wrong, and for no class. Otherwise it counts for her class,
   except that a right "Unknown" then counts on no line under Lights.

@@ -1,7 +1,7 @@
 // How the trainee has done so far, which decides what they meet next.
 import json { Json }
 import random { Rng }
-import ./questions { Question, Sighting }
+import ./questions { Question, Sighting, sightings }
 import ./situations { Situation }
 import ./vessels { Class }
 
@@ -111,6 +111,18 @@ pub fn Progress.add(edit self, outcome: Outcome) {
 pub fn Progress.next_question(self, edit rng: Rng) -> Question {
   weights = Situation.all.map(situation => F64(@of_situation(situation).weight()))
   situation = Situation.all[rng.weighted(weights) else panic("the weights are positive")]
-  class_weights = Class.all.map(class => F64(@of_class(class).weight()))
-  situations.make_question(situation, class_weights, edit rng)
+  @question_about(situation, edit rng)
+}
+
+fn Progress.question_about(self, situation: Situation, edit rng: Rng) -> Question {
+  heaviest =
+    sightings.map(sighting => @of_sighting(sighting).weight()).max() else panic("there are lights")
+
+  // What she shows isn't known until a question is made, so the lights' weight is its chance of
+  // being kept.
+  loop {
+    question = situations.make_question(situation, edit rng)
+    weight = @of_sighting(question.sighting()).weight()
+    if weight == heaviest or rng.below(heaviest) < weight { return question }
+  }
 }

@@ -13,7 +13,15 @@ fn all_mastered() -> Progress {
     for class in Class.all { progress.add(outcome(situation, class, true)) }
   }
 
+  progress.lone_stern_light = Record { right: 1 }
   progress
+}
+
+fn Progress.set(edit self, sighting: Sighting, record: Record) {
+  match sighting {
+    :class(class) => @classes[class] = record
+    :lone_stern_light => @lone_stern_light = record
+  }
 }
 
 fn draw(progress: Progress, count: Size) -> List<Question> {
@@ -59,18 +67,42 @@ test "lights that were misread come up more often" {
   expect after > before * 4 / 3
 }
 
-test "lights that are mastered still come up, however badly the rest go" {
-  mastered = each(Class.all)
-  var progress = Progress {}
-  for class in Class.all {
-    progress.classes[class] = if class == mastered {
-      Record { right: 1 }
-    } else {
-      Record { owed: 4 }
-    }
-  }
+test "a miss on a lone stern light brings it back half as often again, and the rest still come up" {
+  set_time_limit(120s)
+  var progress = all_mastered()
+  before = draw(progress, 2000).count(question => question.lamps(0) == [:stern])
+  progress.lone_stern_light = progress.lone_stern_light.after(false)
+  drawn = draw(progress, 2000)
+  expect 2 * drawn.count(question => question.lamps(0) == [:stern]) >= 3 * before
+  expect Situation.all.all(situation => drawn.any(question => Situation.of(question) == situation))
+  expect Class.all.all(class => drawn.any(question => question.sighting() == :class(class)))
+}
 
-  expect draw(progress, 250).any(question => question.encounter.other.class == mastered)
+test "a miss on a class brings back the lights that tell what she is, and not her stern light" {
+  class: Class = each(:motor_boat, :ship, :yacht)
+  var progress = all_mastered()
+  before = draw(progress, 600).map(question => question.sighting())
+  progress.classes[class] = progress.of_class(class).after(false)
+  after = draw(progress, 600).map(question => question.sighting())
+  expect after.count(seen => seen == :class(class))
+    > before.count(seen => seen == :class(class)) * 5 / 4
+  expect after.count(seen => seen is :lone_stern_light)
+    < before.count(seen => seen is :lone_stern_light) * 3 / 2
+}
+
+test "lights that are mastered still come up, however badly the rest go" {
+  mastered = each(sightings)
+  var progress = Progress {}
+  for sighting in sightings { progress.set(sighting, Record { owed: 4 }) }
+  progress.set(mastered, Record { right: 1 })
+
+  // Only four situations can begin with a lone stern light, so it's far rarer than any class.
+  most_rounds = if mastered is :lone_stern_light { 2000 } else { 250 }
+  var rng = random.new(1), rounds = 1
+  while progress.next_question(edit rng).sighting() != mastered {
+    rounds += 1
+    expect rounds <= most_rounds
+  }
 }
 
 test "a question can be made whatever the record" (progress: Progress, seed: u32) {

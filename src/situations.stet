@@ -55,16 +55,13 @@ pub fn Situation.of(question: Question) -> Situation {
 
 const own_classes: List<Class> = [:motor_boat, :motor_boat, :yacht, :yacht, :trawler]
 
-// Tries random encounters until one is a fair question about this situation. Her class is drawn by
-// `class_weights`, which has a positive weight for each of `Class.all`.
-pub fn make_question(situation: Situation, class_weights: [F64], edit rng: Rng) -> Question {
-  require class_weights.size == Class.all.size
+// Tries random encounters until one is a fair question about this situation.
+pub fn make_question(situation: Situation, edit rng: Rng) -> Question {
   claim Situation.of(result) == situation
 
   loop {
-    own = random_vessel(rng.choice(own_classes) else panic("there are classes"), edit rng)
-    her_class = Class.all[rng.weighted(class_weights) else panic("the weights are positive")]
-    encounter = propose(own, random_vessel(her_class, edit rng), edit rng)
+    own = random_vessel(own_classes, edit rng)
+    encounter = propose(own, random_vessel(Class.all, edit rng), edit rng)
     ruling = questions.ruling_if_fair(encounter) else continue
     if classify(ruling, own.kind(), encounter.other.kind()) != situation { continue }
     if Question.of(encounter) is some(question) { return question }
@@ -80,7 +77,8 @@ table speed_range(class: Class) -> (Int, Int) {
   :disabled           => (0, 3)
 }
 
-fn random_vessel(class: Class, edit rng: Rng) -> Vessel {
+fn random_vessel(classes: [Class], edit rng: Rng) -> Vessel {
+  class = rng.choice(classes) else panic("there are classes")
   (slowest, fastest) = speed_range(class)
   Vessel {
     class,
