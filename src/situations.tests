@@ -112,3 +112,11 @@ test "in some passes, her lights change as she goes by" {
   passes = List.filled_by(40, seed => sample(:clear_of_power, seed))
   expect passes.count(question => question.lamps(0) != question.lamps(last_second)) >= 5
 }
+
+test "when sail overtakes, the other vessel is often power-driven" {
+  ahead = List.filled_by(141, seed => sample(:overtaking_under_sail, seed).encounter.other)
+  expect 3 * ahead.count(vessel => vessel.kind() is :power) >= 141
+
+  ours = List.filled_by(149, seed => sample(:overtaken_by_sail, seed).encounter.own)
+  expect 3 * ours.count(vessel => vessel.kind() is :power) >= 149
+}
