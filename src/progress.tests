@@ -109,3 +109,38 @@ test "a question can be made whatever the record" (progress: Progress, seed: u32
   var rng = random.new(seed)
   _ = progress.next_question(edit rng)
 }
+
+// A long run of one situation, with fresh progress and again with everything mastered.
+fn rounds_of(situation: Situation) -> List<Question> {
+  progress = each(Progress {}, all_mastered())
+  var rng = random.new(1)
+  List.filled_by(600, _ => progress.question_about(situation, edit rng))
+}
+
+test "where sail overtakes, a third of the rounds are lost by thinking that power gives way to sail" {
+  rounds = rounds_of(each(:overtaking_under_sail, :overtaken_by_sail))
+  lost = rounds.count(question => {
+    match (question.encounter.own.kind(), question.encounter.other.kind()) {
+      (:power, :sailing) => question.ruling.verdict() is not :we_give_way
+      (:sailing, :power) => question.ruling.verdict() is not :she_gives_way
+      else => false
+    }
+  })
+
+  expect lost >= 200
+}
+
+test "every pairing comes up in which the sailing vessel can be the faster" {
+  (situation, ours, hers): (Situation, List<Class>, List<Class>) = each(
+    (
+      :overtaking_under_sail,
+      [:yacht],
+      [:motor_boat, :yacht, :schooner, :trawler, :longliner, :disabled],
+    ),
+    (:overtaken_by_sail, [:motor_boat, :yacht, :trawler], [:yacht, :schooner]),
+  )
+
+  pairings =
+    rounds_of(situation).map(made => (made.encounter.own.class, made.encounter.other.class))
+  expect Set.of(pairings) == Set.of(ours.flat_map(own => hers.map(other => (own, other))))
+}
