@@ -1,16 +1,7 @@
 # Notes
 
 ## Open questions about the spec
-- **Can a lone stern light be identified?** No: a power-driven vessel and a sailing vessel look the
-  same from astern. The right answer is then "Unknown", and a lucky guess is marked wrong.
-- **Which rules are sure enough to grade?** Rules 7, 12(a)(i) and (ii), 13, 14, 15 and 18(a) to (c).
-  Two fishing vessels meet only when one overtakes, a vessel not under command never overtakes, and
-  the trainee's vessel is always under command. The rules are silent or disputed on the rest.
-- **How exact is "exactly"?** The arcs are Rule 21's, except that each sidelight shows 2° across the
-  bow. Annex I allows 1° to 3°, and without it nobody would ever see both.
-- **Should overtaking be drawn so that Rule 13 decides more often?** We can only overtake what's
-  slower, so in about 85% of "Overtaking under sail" she's fishing or not under command, and we'd
-  give way anyhow. She's power-driven in about 2%.
+None.
 
 ## What must always hold
 1. I see exactly the lights that she would show from where I am, no more and no fewer.
@@ -22,6 +13,11 @@
 7. The logbook marks me only on lights that I was shown.
 
 ## Other rules
+- A lone stern light can't be identified, since power and sail look the same from astern. The right
+  answer is "Unknown", and a lucky guess is marked wrong.
+- Only Rules 7, 12(a)(i) and (ii), 13, 14, 15 and 18(a) to (c) are graded. Two fishing vessels meet
+  only when one overtakes, a vessel not under command never overtakes, and the trainee's vessel is
+  always under command.
 - The lookout takes the first bearing, at 0:00. The log shows that one and the latest two.
 - There's a risk if the vessels would pass within 0.03 miles, and her bearing then moves 1° at most.
 - There's no risk if they pass half a mile apart, or a mile for a ship, and her bearing has moved 5°
@@ -42,6 +38,9 @@
 - Situations and the logbook's lines under Lights are drawn by weight: 2 if it's new, 1 if it's
   mastered, and 5 after a miss, up to 9. Two right answers live down one miss. A vessel that's first
   seen as a lone stern light goes by that line's weight, and not by her class's.
+- In "Overtaking under sail" and "Being overtaken by sail", the overtaken vessel is power-driven in
+  at least a third of the rounds, with fresh progress and with everything mastered. Missed lights
+  may shift that share. Every pairing in which the sailing vessel can be the faster comes up.
 - If a lone stern light is all that she shows at 0:00, the identification counts on the logbook's
   "Lone stern light" line, right or wrong, and for no class. Otherwise it counts for her class,
   except that a right "Unknown" then counts on no line under Lights.

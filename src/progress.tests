@@ -96,13 +96,16 @@ test "lights that are mastered still come up, however badly the rest go" {
   for sighting in sightings { progress.set(sighting, Record { owed: 4 }) }
   progress.set(mastered, Record { right: 1 })
 
-  // Only four situations can begin with a lone stern light, so it's far rarer than any class.
-  most_rounds = if mastered is :lone_stern_light { 2000 } else { 250 }
-  var rng = random.new(1), rounds = 1
-  while progress.next_question(edit rng).sighting() != mastered {
-    rounds += 1
-    expect rounds <= most_rounds
+  // A class comes up at least once in 250 rounds on average. A lone stern light is rarer, since
+  // only four situations can begin with one.
+  wanted = if mastered is :lone_stern_light { 1 } else { 8 }
+  var rng = random.new(1), seen = 0
+  for _ in 0..2000 {
+    if progress.next_question(edit rng).sighting() == mastered { seen += 1 }
+    if seen == wanted { break }
   }
+
+  expect seen == wanted
 }
 
 test "a question can be made whatever the record" (progress: Progress, seed: u32) {

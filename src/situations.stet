@@ -55,13 +55,27 @@ pub fn Situation.of(question: Question) -> Situation {
 
 const own_classes: List<Class> = [:motor_boat, :motor_boat, :yacht, :yacht, :trawler]
 
+// Rule 13 matters most when sail overtakes power, but sail is seldom the faster. So this share of
+// its overtaking is set aside for a motor boat. No sailing vessel is faster than a ship.
+const share_overtaking_power = 0.4
+
+// Returns the classes to draw our own vessel from, and those for hers.
+fn classes_to_try(situation: Situation, edit rng: Rng) -> ([Class], [Class]) {
+  match situation {
+    :overtaking_under_sail if rng.chance(share_overtaking_power) => ([:yacht], [:motor_boat])
+    :overtaken_by_sail if rng.chance(share_overtaking_power) => ([:motor_boat], [:yacht, :schooner])
+    else => (own_classes, Class.all)
+  }
+}
+
 // Tries random encounters until one is a fair question about this situation.
 pub fn make_question(situation: Situation, edit rng: Rng) -> Question {
   claim Situation.of(result) == situation
 
+  (ours, hers) = classes_to_try(situation, edit rng)
   loop {
-    own = random_vessel(own_classes, edit rng)
-    encounter = propose(own, random_vessel(Class.all, edit rng), edit rng)
+    own = random_vessel(ours, edit rng)
+    encounter = propose(own, random_vessel(hers, edit rng), edit rng)
     ruling = questions.ruling_if_fair(encounter) else continue
     if classify(ruling, own.kind(), encounter.other.kind()) != situation { continue }
     if Question.of(encounter) is some(question) { return question }
