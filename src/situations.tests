@@ -120,3 +120,8 @@ test "when sail overtakes, the other vessel is often power-driven" {
   ours = List.filled_by(149, seed => sample(:overtaken_by_sail, seed).encounter.own)
   expect 3 * ours.count(vessel => vessel.kind() is :power) >= 149
 }
+
+test "on the same tack, always giving way isn't nearly always right" {
+  verdicts = List.filled_by(123, seed => sample(:same_tack, seed).ruling.verdict())
+  expect 50 <= verdicts.count(verdict => verdict is :we_give_way) <= 73
+}
