@@ -147,3 +147,14 @@ test "every pairing comes up in which the sailing vessel can be the faster" {
     rounds_of(situation).map(made => (made.encounter.own.class, made.encounter.other.class))
   expect Set.of(pairings) == Set.of(ours.flat_map(own => hers.map(other => (own, other))))
 }
+
+test "where a situation has two answers, each is right in 40% to 60% of its rounds" {
+  situation = each(Situation.all)
+  verdicts = rounds_of(situation).map(question => question.ruling.verdict())
+  answers = Set.of(verdicts)
+  expect answers.size == if situation is :opposite_tacks | :same_tack { 2 } else { 1 }
+  if answers.size == 1 { return }
+  for answer in answers {
+    expect 240 <= verdicts.count(verdict => verdict == answer) <= 360
+  }
+}
