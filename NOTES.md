@@ -41,6 +41,7 @@ None.
 - In "Overtaking under sail" and "Being overtaken by sail", the overtaken vessel is power-driven in
   at least a third of the rounds, with fresh progress and with everything mastered. Missed lights
   may shift that share. Every pairing in which the sailing vessel can be the faster comes up.
+- In each of the two situations under Rule 12, either answer is right in 40% to 60% of the rounds.
 - If a lone stern light is all that she shows at 0:00, the identification counts on the logbook's
   "Lone stern light" line, right or wrong, and for no class. Otherwise it counts for her class,
   except that a right "Unknown" then counts on no line under Lights.

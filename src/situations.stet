@@ -3,7 +3,7 @@ import random { Rng }
 import ./compass { direction }
 import ./motion { Encounter, Vector, velocity }
 import ./questions { Question }
-import ./rules { Ruling }
+import ./rules { Ruling, Verdict }
 import ./vessels { Class, Kind, Vessel }
 
 // These names are in the progress file.
@@ -68,16 +68,25 @@ fn classes_to_try(situation: Situation, edit rng: Rng) -> ([Class], [Class]) {
   }
 }
 
+// On the same tack, her sidelight gives away her tack far more often if she's to leeward. Left to
+// chance, we'd nearly always give way, so the answer is drawn first.
+fn verdict_to_try(situation: Situation, edit rng: Rng) -> Verdict? {
+  if situation is not :same_tack { return none }
+  if rng.chance(0.5) { :we_give_way } else { :she_gives_way }
+}
+
 // Tries random encounters until one is a fair question about this situation.
 pub fn make_question(situation: Situation, edit rng: Rng) -> Question {
   claim Situation.of(result) == situation
 
   (ours, hers) = classes_to_try(situation, edit rng)
+  verdict = verdict_to_try(situation, edit rng)
   loop {
     own = random_vessel(ours, edit rng)
     encounter = propose(own, random_vessel(hers, edit rng), edit rng)
     ruling = questions.ruling_if_fair(encounter) else continue
     if classify(ruling, own.kind(), encounter.other.kind()) != situation { continue }
+    if verdict is some(wanted) and ruling.verdict() != wanted { continue }
     if Question.of(encounter) is some(question) { return question }
   }
 }
