@@ -138,3 +138,18 @@ test "progress from before lone stern lights had a line opens with every count k
   expect logbook.contains("Overtaking under engine 0/1 *")
   expect logbook.contains("Power, under 50 m 0/1 *") and logbook.contains("Lone stern light -")
 }
+
+fn has_advised_starting_afresh() -> Bool {
+  Log.lines.any(
+    line => line.contains(" /here/{progress_file} ")
+      and line.contains("moving or deleting it starts afresh")
+  )
+}
+
+test "on exit, a damaged progress file is named, with what to do about it" {
+  run_as_written()
+  write_progress("\{oops")
+  Stdin.after(1s, each("q", "\rpwwb1q"))
+  expect main() == 1 and Fs.files[progress_file] == "\{oops"
+  expect has_advised_starting_afresh()
+}
