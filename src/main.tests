@@ -153,3 +153,31 @@ test "on exit, a damaged progress file is named, with what to do about it" {
   expect main() == 1 and Fs.files[progress_file] == "\{oops"
   expect has_advised_starting_afresh()
 }
+
+test "starting afresh is advised just when the file is damaged, whatever else goes wrong" (
+  cut: u8,
+) {
+  run_as_written()
+  sound = `{"progress":{"situations":[["head_on",{"right":1,"missed":0,"owed":0}]]}}`
+  damaged: Text = each(
+    sound.first_bytes(cut % sound.size),
+    sound.replace("head_on", "from_a_later_version"),
+    sound.replace(`"owed":0`, `"owed":-1`),
+  )
+
+  (at_start, at_end): (Str, Str) = each((damaged, damaged), (sound, damaged), (damaged, sound))
+  is_disk_full = each(false, true)
+  write_progress(at_start)
+  Stdin.after(2s, "\rpwwb1q")
+  (exit_code, _) = tasks.all(
+    () => main(),
+    () => {
+      _ = tasks.sleep(1s)
+      write_progress(at_end)
+      if is_disk_full { Fs.free_bytes = 0 }
+    },
+  )
+
+  expect exit_code == 1 and has_advised_starting_afresh() == (at_end == damaged)
+  if at_end == damaged { expect Fs.files[progress_file] == damaged }
+}
