@@ -49,3 +49,5 @@ None.
 - The clock stops on the help and the logbook, and while the terminal is too small.
 - If progress can't be read or saved, the watch goes on with a warning, a damaged file is left as
   it is, and the program exits with 1. An answer that couldn't be saved isn't tried again.
+- If the file is still damaged on exit, the message gives its full path, and says that moving or
+  deleting it starts afresh.

@@ -41,6 +41,12 @@ fn save(edit app: App) {
   storage.save(changes) catch e { app.warning = "Some progress wasn't saved: {e}" }
 }
 
+// The file is read again, so that nobody is told to delete one that has since been put right.
+fn with_advice(warning: Str) -> Text {
+  path = storage.damaged_file() else return warning
+  "{warning}. The file {path} was left alone, and moving or deleting it starts afresh."
+}
+
 // Takes over the terminal, runs the view until it ends, and then puts the terminal back.
 fn run_on_screen(edit app: App) -> ui.Ending {
   (ending, received) = terminal.full_screen(time_to_stop, screen => with ScreenIo = screen.io() {
@@ -69,7 +75,7 @@ fn main() -> u8 {
 
   save(edit app)
   if app.warning is some(warning) {
-    return io.report(1, "night-watch: {system.unquoted_line(warning)}")
+    return io.report(1, "night-watch: {system.unquoted_line(with_advice(warning))}")
   }
 
   match ending {

@@ -31,6 +31,16 @@ pub fn load() -> Saved {
   json.decode_saved<Saved>(contents)
 }
 
+// Returns the file's full path if it can't be understood as it is now.
+pub fn damaged_file() -> Text? {
+  _ = load() catch e {
+    if e is not json.Error(_) { return none }
+    return io.real_path(file()) catch _ { file().display() }
+  }
+
+  none
+}
+
 // The changes are made to what the file holds now, so two copies of the program keep each other's
 // results. A file that can't be understood is left as it is.
 pub fn save(changes: [Change]) {
