@@ -78,6 +78,7 @@ fn verdict_to_try(situation: Situation, edit rng: Rng) -> Verdict? {
 // Tries random encounters until one is a fair question about this situation.
 pub fn make_question(situation: Situation, edit rng: Rng) -> Question {
   claim Situation.of(result) == situation
+  claim has_likely_speed(result.encounter.own) and has_likely_speed(result.encounter.other)
 
   (ours, hers) = classes_to_try(situation, edit rng)
   verdict = verdict_to_try(situation, edit rng)
@@ -98,6 +99,17 @@ table speed_range(class: Class) -> (Int, Int) {
   :trawler            => (2, 5)
   :longliner          => (0, 3)
   :disabled           => (0, 3)
+}
+
+// The figures are from NOTES.md, so that widening a range above breaks a claim.
+spec fn has_likely_speed(vessel: Vessel) -> Bool {
+  match vessel.class {
+    :motor_boat => 4 <= vessel.knots <= 12
+    :ship => 9 <= vessel.knots <= 15
+    :yacht | :schooner => 3 <= vessel.knots <= 9
+    :trawler => 2 <= vessel.knots <= 5
+    :longliner | :disabled => vessel.knots <= 3
+  }
 }
 
 fn random_vessel(classes: [Class], edit rng: Rng) -> Vessel {

@@ -125,3 +125,30 @@ test "on the same tack, always giving way isn't nearly always right" {
   verdicts = List.filled_by(123, seed => sample(:same_tack, seed).ruling.verdict())
   expect 50 <= verdicts.count(verdict => verdict is :we_give_way) <= 73
 }
+
+test "each class makes every speed in its range, and no other" {
+  var seen = Map<Class, Set<Int>>()
+  for situation in Situation.all {
+    for seed in 0..40 {
+      encounter = sample(situation, seed).encounter
+      for vessel in [encounter.own, encounter.other] {
+        seen.get_or_insert(vessel.class, Set()).add(Int(vessel.knots))
+      }
+    }
+  }
+
+  ranges: List<(Class, Int, Int)> = [
+    (:motor_boat, 4, 12),
+    (:ship, 9, 15),
+    (:yacht, 3, 9),
+    (:schooner, 3, 9),
+    (:trawler, 2, 5),
+    (:longliner, 0, 3),
+    (:disabled, 0, 3),
+  ]
+
+  expect seen.size == ranges.size
+  for (class, slowest, fastest) in ranges {
+    expect seen.get(class) == Set.of(List.filled_by(fastest - slowest + 1, step => slowest + step))
+  }
+}
