@@ -18,8 +18,8 @@ None.
 - Only Rules 7, 12(a)(i) and (ii), 13, 14, 15 and 18(a) to (c) are graded. Two fishing vessels meet
   only when one overtakes, a vessel not under command never overtakes, and the trainee's vessel is
   always under command.
-- A motor boat makes 4 to 12 knots, a ship 9 to 15, a sailing vessel 3 to 9 and a trawler 2 to 5. Any
-  other fishing vessel, or one not under command, makes 0 to 3. That goes for our own vessel too.
+- A motor boat makes 4 to 12 knots, a ship 9 to 15, a sailing vessel 3 to 9 and a trawler 2 to 5.
+  Any other fishing vessel, or one not under command, makes 0 to 3. That goes for our own too.
 - The lookout takes the first bearing, at 0:00. The log shows that one and the latest two.
 - There's a risk if the vessels would pass within 0.03 miles, and her bearing then moves 1° at most.
 - There's no risk if they pass half a mile apart, or a mile for a ship, and her bearing has moved 5°
