@@ -4,13 +4,15 @@
 None.
 
 ## What must always hold
-1. I see exactly the lights that she would show from where I am, no more and no fewer.
+1. I see exactly the lights that she would show from where I am, no more and no fewer, also after
+   either vessel turns.
 2. The verdict follows from what both vessels really are and how they really move.
 3. An overtaking vessel keeps clear, even under sail.
 4. With a risk of collision, the two vessels are never both told to stand on.
 5. I can answer every graded question from the screen, even if I can't tell red from green.
 6. What I get wrong comes back more often, and nothing stops coming back.
 7. The logbook marks me only on lights that I was shown.
+8. An action that's marked right never brings us within a quarter of a mile of her.
 
 ## Other rules
 - A lone stern light can't be identified, since power and sail look the same from astern. The right
@@ -29,14 +31,15 @@ None.
 - A collision course within 10° of the overtaking limit is thrown out. So is one between two
   power-driven vessels that's neither within 2° of head-on nor at least 15° off both bows.
 - Two sailing vessels meet under Rule 12 only if her sidelight and the wind give away her tack.
-  Nobody sails within 45° of the wind, or within 15° of a dead run. On the same tack, her bearing is
-  at least 10° from square to the wind, so that it's clear who's to windward.
+  Nobody sails within 45° of the wind, or starts within 15° of a dead run. On the same tack, her
+  bearing is at least 10° from square to the wind, so that it's clear who's to windward.
 - If she showed what she is and then turned her stern to us, her type and "Unknown" are both right.
   "Unknown" is judged by the lights that showed when it was given.
-- The identification can be changed until the verdict is given. A round is right only if both are.
+- The identification can be changed until the verdict is given. A round is right only if all its
+  answers are.
 - Her lights are magnified. The view turns by itself to keep her in sight, even astern.
-- The replay shows both vessels holding on. What each should do is only told in words. A cross
-  marks where they would collide, or the next free place on our course if a vessel is drawn there.
+- If no action was asked, the replay shows both vessels holding on. A cross marks where they would
+  collide, or the next free place on our course if a vessel is drawn there.
 - Situations and the logbook's lines under Lights are drawn by weight: 2 if it's new, 1 if it's
   mastered, and 5 after a miss, up to 9. Two right answers live down one miss. A vessel that's first
   seen as a lone stern light goes by that line's weight, and not by her class's.
@@ -47,9 +50,42 @@ None.
 - If a lone stern light is all that she shows at 0:00, the identification counts on the logbook's
   "Lone stern light" line, right or wrong, and for no class. Otherwise it counts for her class,
   except that a right "Unknown" then counts on no line under Lights.
-- Progress that was saved without the "Lone stern light" line opens with that line empty.
+- Progress that was saved without the "Lone stern light" or "Actions" line opens with it empty.
 - The clock stops on the help and the logbook, and while the terminal is too small.
 - If progress can't be read or saved, the watch goes on with a warning, a damaged file is left as
   it is, and the program exits with 1. An answer that couldn't be saved isn't tried again.
 - If the file is still damaged on exit, the message gives its full path, and says that moving or
   deleting it starts afresh.
+
+### The avoiding action
+- After my verdict, right or wrong, the helm gives the true one and asks "What do you do?", with the
+  clock held. I can turn 60° to port, hold on or turn 60° to starboard. Under sail, a turn that would
+  end less than 45° from the wind is replaced by "Stop". A turn may gybe or end on a run.
+- If she gives way, only holding on is right. If both turn, only starboard is. If we give way and see
+  one sidelight, it's right to stop or to turn toward her stern (starboard for red, port for green),
+  and the question adds "Don't cross ahead of her." With both sidelights, either turn is right. With
+  none, either turn or a stop is.
+- Every action takes effect instantly at 2:00. A turn keeps the speed, and a stop keeps the heading.
+- If we give way, she holds on. Head-on, she turns 60° to starboard. If she gives way, she takes the
+  first of starboard, port and stop that she'd be offered, is right by our lights at 2:00, and keeps
+  her a quarter of a mile from us if we hold on.
+- The run is watched from the helm, from 2:00. It ends two minutes after the vessels are nearest, or
+  sooner if she's 2 miles off. A collision ends it as they come within 0.03 miles. It takes ten
+  seconds at most, and Enter skips it. Vessels that get no nearer after 2:00 are nearest at 2:00.
+- No action is asked if there's no risk, if her lights change by 4:00, if she gives way and has no
+  such action, if no right action is offered or one would pass within a quarter of a mile, if we give
+  way and a wrong action's run neither crosses ahead of her nor comes that near, or if any choice
+  would have the vessels nearest after 30:00.
+- The action is asked in at least a quarter of the rounds of each situation with a risk. No encounter
+  is thrown out for having no action to ask.
+- After an action, the review has its three marks first, so that they show at 80 by 20. The third
+  names the right actions on offer, says why, and says how near mine passed or that we collided. A
+  wrong turn that crossed ahead as we gave way is put under Rule 15 between two power-driven
+  vessels, and under Rule 8 otherwise. A vessel that's fishing doesn't count as power-driven.
+- That replay shows both tracks as sailed, the bearings at 0:00 and 2:00, and a cross only for a
+  collision. After a wrong action, A switches between mine and a right one, which is the one on →
+  if there are two.
+- A wrong action is a miss for its situation, and for no line under Lights. "Actions" counts those
+  answered, and has no weight or star.
+- A round counts once its last answer is given. If I quit at the question, even by Ctrl-C or by
+  closing the terminal, it counts on the two answers given.
