@@ -1,12 +1,18 @@
-// Two vessels that hold their courses and speeds. Distances are in nautical miles.
+// How two vessels move. Distances are in nautical miles.
 import ./compass { Direction }
 import ./rules { Meeting }
 import ./vessels { Vessel }
 
 pub data Vector { east: F64, north: F64 }
 
-// We start at the origin, and she starts at `start`.
+// Both hold their courses and speeds. We start at the origin, and she starts at `start`.
 pub data Encounter { own: Vessel, other: Vessel, wind: Direction, start: Vector }
+
+// Every action takes effect at this second, however long the trainee took to choose it.
+pub const action_second = 120
+
+// An encounter in which the vessels go on as `own` and `other` from `action_second`.
+pub data Tracks { before: Encounter, own: Vessel, other: Vessel }
 
 // When and how near the vessels pass. `second` is negative if that's already over.
 pub data Approach { second: F64, miles: F64 }
@@ -65,4 +71,42 @@ pub fn Encounter.closest_approach(self) -> Approach? {
 
   second = -3600.0 * @start.dot(relative) / speed_squared
   Approach { second, miles: @separation(second).length() }
+}
+
+// The rest of the tracks as an encounter of its own, whose clock and origin start afresh.
+pub fn Tracks.after(self) -> Encounter {
+  Encounter { ..@before, own: @own, other: @other, start: @before.separation(F64(action_second)) }
+}
+
+pub fn Tracks.own_position(self, second: F64) -> Vector {
+  held = min(second, F64(action_second))
+  @before.own_position(held).plus(velocity(@own).times((second - held) / 3600.0))
+}
+
+pub fn Tracks.other_position(self, second: F64) -> Vector {
+  held = min(second, F64(action_second))
+  @before.other_position(held).plus(velocity(@other).times((second - held) / 3600.0))
+}
+
+// Where she lies from us.
+pub fn Tracks.separation(self, second: Int) -> Vector {
+  @other_position(F64(second)).minus(@own_position(F64(second)))
+}
+
+pub fn Tracks.range(self, second: Int) -> F64 { @separation(second).length() }
+
+pub fn Tracks.meeting(self, second: Int) -> Meeting {
+  encounter = if second < action_second { @before } else { @after() }
+  encounter.meeting(@separation(second).direction())
+}
+
+// Vessels that get no nearer after the action are nearest as it's taken.
+pub fn Tracks.closest_approach(self) -> Approach {
+  match @after().closest_approach() {
+    some(later) if later.second > 0.0 => Approach {
+      ..later,
+      second: F64(action_second) + later.second,
+    }
+    else => Approach { second: F64(action_second), miles: @range(action_second) }
+  }
 }

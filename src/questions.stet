@@ -18,9 +18,9 @@ const min_clear_change = 50
 const margin = 100
 
 // In miles. Rule 22 has every light of a 12 m vessel show for at least 2 miles.
-const max_range = 2.0
+pub const max_range = 2.0
 const min_range = 0.25
-const max_collision_distance = 0.03
+pub const max_collision_distance = 0.03
 
 // An encounter that takes longer than this to come to a head hardly seems to close.
 const max_seconds_to_approach = 1200.0

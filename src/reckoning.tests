@@ -1,7 +1,7 @@
 // Dead reckoning for other tests to compare with. It works from an encounter's own figures, in
 // plain degrees, and has to stay apart from the geometry in compass, motion and rules.
 import ./compass { Direction }
-import ./motion { Encounter }
+import ./motion { Encounter, Vector }
 import ./vessels { Vessel }
 
 // How far one place is from another, in miles.
@@ -61,6 +61,32 @@ pub fn nearest_pass(encounter: Encounter) -> (F64, Int) {
   ranges = List.filled_by(1800, second => us_to_her(encounter, second).miles())
   second = ranges.find_min_by(range => range) else panic("there are 1800")
   (ranges[second], second)
+}
+
+// The encounter from 2:00 on, if the vessels go on like this. Its clock starts again at 0.
+pub fn from_two_minutes(encounter: Encounter, own: Vessel, other: Vessel) -> Encounter {
+  to_her = us_to_her(encounter, 120)
+  Encounter { ..encounter, own, other, start: Vector { east: to_her.east, north: to_her.north } }
+}
+
+// How a run went. Its seconds count from 0:00.
+pub data Run { miles: F64, nearest_second: Int, last_second: Int, crosses_ahead: Bool }
+
+// Sails a run a second at a time, with the vessels going on like this from 2:00.
+pub fn run(encounter: Encounter, own: Vessel, other: Vessel) -> Run {
+  rest = from_two_minutes(encounter, own, other)
+  var step = 0, nearest_step = 0, miles = us_to_her(rest, 0).miles(), crosses_ahead = false
+  var aspect = her_to_us(rest, 0).off_the_bow(other)
+  while step < nearest_step + 120 and miles > 0.03 {
+    to_us = her_to_us(rest, step + 1)
+    if to_us.miles() > 2.0 { break }
+    step += 1
+    if to_us.miles() < miles - 1e-12 { (miles, nearest_step) = (to_us.miles(), step) }
+    earlier = replace(edit aspect, to_us.off_the_bow(other))
+    if earlier * aspect <= 0.0 and aspect.abs() < 90.0 { crosses_ahead = true }
+  }
+
+  Run { miles, nearest_second: 120 + nearest_step, last_second: 120 + step, crosses_ahead }
 }
 
 test "heading east, north is to port, and a north wind puts her on port tack" {

@@ -1,9 +1,33 @@
 // Questions for other tests to use.
 import random
+import ./compass { direction }
+import ./motion { Encounter, Vector }
 import ./questions { Question }
 import ./situations { Situation }
+import ./vessels { Class, Vessel }
 
 pub fn sample(situation: Situation, seed: Int = 0) -> Question {
   var rng = random.new(seed)
   situations.make_question(situation, edit rng)
+}
+
+// The angles here are in whole degrees.
+pub fn vessel(heading: Int, knots: u8, class: Class = :motor_boat) -> Vessel {
+  Vessel { class, heading: direction(heading * 10), knots }
+}
+
+pub fn meet(own: Vessel, bearing: Int, miles: F64, other: Vessel, wind: Int = 0) -> Question {
+  start = Vector.toward(direction(bearing * 10), miles)
+  Question.of(Encounter { own, other, wind: direction(wind * 10), start }) else panic("it's unfair")
+}
+
+// The owner's cases for the avoiding action.
+pub fn from_starboard() -> Question { meet(vessel(0, 8), 45, 1.6, vessel(270, 8)) }
+pub fn from_ahead() -> Question { meet(vessel(0, 6), 0, 1.6, vessel(180, 6)) }
+pub fn from_port() -> Question { meet(vessel(0, 8), 315, 1.6, vessel(90, 8)) }
+pub fn yacht_from_port() -> Question { meet(vessel(0, 6), 315, 1.3, vessel(90, 6, :yacht)) }
+pub fn fast_on_the_beam() -> Question { meet(vessel(0, 6), 90, 1.5, vessel(300, 12)) }
+
+pub fn sailing_up_astern(wind: Int) -> Question {
+  meet(vessel(0, 8, :yacht), 0, 0.9, vessel(0, 4), wind)
 }
