@@ -1,3 +1,6 @@
+import ./decisions { Decision }
+import ./reckoning
+
 fn outcome(situation: Situation, class: Class, is_right: Bool) -> Outcome {
   Outcome {
     situation,
@@ -157,4 +160,28 @@ test "where a situation has two answers, each is right in 40% to 60% of its roun
   for answer in answers {
     expect 240 <= verdicts.count(verdict => verdict == answer) <= 360
   }
+}
+
+test "the action is asked in a quarter of each situation with a risk, and a right one is safe" {
+  set_time_limit(120s)
+  situation = each(Situation.all)
+  if situation.title.starts_with("Clear of") { return }
+
+  var rng = random.new(1), asked = 0
+  for _ in 0..400 {
+    question = Progress {}.question_about(situation, edit rng)
+    decision = Decision.of(question) else continue
+    asked += 1
+    right = decision.passages.filter(passage => decision.is_right(passage.action))
+    expect 0 < right.size < decision.passages.size
+    for passage in right {
+      run = reckoning.run(question.encounter, passage.tracks.own, passage.tracks.other)
+      expect run.miles >= 0.25
+      if decision.verdict is :we_give_way and decision.seen is :red | :green {
+        expect not run.crosses_ahead
+      }
+    }
+  }
+
+  expect asked >= 100
 }

@@ -1,0 +1,89 @@
+// Decides whether it's fair to ask for an avoiding action, and what comes of each choice.
+import ./actions { Action, Sidelights, offered }
+import ./motion { action_second }
+import ./passages { Passage }
+import ./questions { Question, last_second }
+import ./rules { Verdict }
+
+// In miles.
+const safe_distance = 0.25
+
+pub type Decision {
+  pub readonly verdict: Verdict,
+  pub readonly seen: Sidelights,
+  // One for each action on offer, from left to right.
+  pub readonly passages: List<Passage>,
+}
+  claim @passages.size == 3
+  // An action that's marked right never brings us within a quarter of a mile of her.
+  claim every passage in @passages {
+    if actions.is_right(@verdict, @seen, passage.action) { passage.approach.miles >= 0.25 }
+  }
+  claim @passages.any(passage => actions.is_right(@verdict, @seen, passage.action))
+
+// Returns none if the round is to end at the verdict.
+pub fn Decision.of(question: Question) -> Decision? {
+  encounter = question.encounter
+  hers = try her_action(question)
+  if not are_lights_steady(question) { return none }
+
+  var choices = List<Passage>()
+  for action in offered(encounter.own, encounter.wind) {
+    choices.push(try Passage.of(encounter, action, hers))
+  }
+
+  verdict = question.ruling.verdict()
+  seen = Sidelights.of(question.meeting(0))
+  if not choices.any(passage => actions.is_right(verdict, seen, passage.action)) { return none }
+  if not choices.all(passage => deserves_its_mark(passage, verdict, seen)) { return none }
+  Decision { verdict, seen, passages: choices }
+}
+
+pub fn Decision.is_right(self, action: Action) -> Bool { actions.is_right(@verdict, @seen, action) }
+
+pub fn Decision.right_actions(self) -> List<Action> {
+  @passages.map(passage => passage.action).filter(action => @is_right(action))
+}
+
+// Returns none if the action isn't on offer.
+pub fn Decision.passage(self, action: Action) -> Passage? {
+  @passages.first_where(passage => passage.action == action)
+}
+
+// Returns none if there's no risk, or she has no way to keep clear.
+fn her_action(question: Question) -> Action? {
+  match question.ruling.verdict() {
+    :we_give_way => :hold_on
+    :both_turn => :starboard
+    :she_gives_way => her_way_clear(question)
+    :no_risk => none
+  }
+}
+
+fn her_way_clear(question: Question) -> Action? {
+  encounter = question.encounter
+  she_sees = Sidelights.of(question.meeting(action_second).from_her_helm())
+  [Action.starboard, :port, :stop].first_where(action => {
+    offered(encounter.other, encounter.wind).has(action)
+      and actions.is_right(:we_give_way, she_sees, action)
+      and passages.tracks_after(encounter, :hold_on, action).closest_approach().miles
+        >= safe_distance
+  })
+}
+
+// Her other lights only ever change with her sidelights.
+fn are_lights_steady(question: Question) -> Bool {
+  first = Sidelights.of(question.meeting(0))
+  for second in 0..last_second + 1 {
+    if Sidelights.of(question.meeting(second)) != first { return false }
+  }
+
+  true
+}
+
+// A right action has to be safe. When we give way, a wrong one has to be seen to go wrong.
+fn deserves_its_mark(passage: Passage, verdict: Verdict, seen: Sidelights) -> Bool {
+  is_clear = passage.approach.miles >= safe_distance
+  if actions.is_right(verdict, seen, passage.action) { return is_clear }
+  verdict is not :we_give_way or not is_clear or passage.crosses_ahead()
+}
