@@ -139,6 +139,21 @@ test "progress from before lone stern lights had a line opens with every count k
   expect logbook.contains("Power, under 50 m 0/1 *") and logbook.contains("Lone stern light -")
 }
 
+test "progress from before actions were asked opens with every count kept" {
+  run_as_written()
+  write_progress(
+    `{"progress":{"situations":[["head_on",{"right":3,"missed":1,"owed":2}]],`
+      + `"classes":[["ship",{"right":4,"missed":0,"owed":0}]],`
+      + `"lone_stern_light":{"right":1,"missed":1,"owed":1}},"wants_letters":false}`
+  )
+
+  var bridge = Bridge { app: load(0), session: ui.Session.new((80, 20)) }
+  logbook = bridge.press("l").words().list().join(" ")
+  expect bridge.app.warning is none and logbook.contains("Head-on under power 3/4 *")
+  expect logbook.contains("Power, two mastheads 4/4") and logbook.contains("Lone stern light 1/2 *")
+  expect logbook.contains("Actions -")
+}
+
 fn has_advised_starting_afresh() -> Bool {
   Log.lines.any(
     line => line.contains(" /here/{progress_file} ")

@@ -92,6 +92,9 @@ pub fn logbook(progress: Progress) {
       for class in Class.all { entry(class.title.pad_end(25), progress.of_class(class)) }
       entry("Lone stern light".pad_end(25), progress.lone_stern_light)
       ui.label("")
+      actions = Record { right: progress.actions.right, missed: progress.actions.missed }
+      entry("Actions".pad_end(25), actions)
+      ui.label("")
       ui.text(
         "* Missed lately. It comes up more often until you've put it right.",
         style: theme.muted,

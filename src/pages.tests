@@ -164,3 +164,10 @@ test "a vessel that first showed what she is never counts as a lone stern light"
   logbook = logbook_after(edit bridge, yacht, "wwwwpb4")
   expect score(logbook, "Sailing") == "0/1 *" and score(logbook, "Lone stern light") == "-"
 }
+
+test "Actions has a line of its own, with no star" {
+  var saved = storage.Saved {}
+  saved.progress.actions = progress.Tally { right: 1, missed: 2 }
+  var bridge = Bridge { app: app.App.new(saved, 0), session: ui.Session.new((80, 20)) }
+  expect score(bridge.press("l"), "Actions") == "1/3"
+}

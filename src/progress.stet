@@ -12,23 +12,31 @@ type Owed = Int where 0 <= it <= max_owed
 // `owed` is how many right answers it will take to live down the misses.
 pub data Record { right: Size = 0, missed: Size = 0, owed: Owed = 0 }
 
+// A count that has no say in what comes up next.
+pub data Tally { right: Size = 0, missed: Size = 0 }
+
 pub data Outcome {
   situation: Situation,
   // The lights that the identification counts for or against, if there are any.
   sighting: Sighting?,
   is_identity_right: Bool,
   is_verdict_right: Bool,
+  // This is none if no action was asked for, or the trainee quit without choosing one.
+  is_action_right: Bool? = none,
 }
 
 pub data Progress {
   situations: Map<Situation, Record> = Map(),
   classes: Map<Class, Record> = Map(),
   lone_stern_light: Record = Record {},
+  actions: Tally = Tally {},
 }
 
 pub Progress is Json
 
-pub fn Outcome.is_right(self) -> Bool { @is_identity_right and @is_verdict_right }
+pub fn Outcome.is_right(self) -> Bool {
+  @is_identity_right and @is_verdict_right and @is_action_right != false
+}
 
 pub fn Record.asked(self) -> Int { @right + @missed }
 
@@ -99,6 +107,16 @@ pub fn Progress.add(edit self, outcome: Outcome) {
     }
   }
 
+  // A wrong action is a miss for its situation, and "Actions" counts only those that were answered.
+  claim if outcome.is_action_right == false { @of_situation(outcome.situation).weight() >= 5 }
+  claim @actions == match outcome.is_action_right {
+    some(true) => Tally { ..old @actions, right: one_more(old @actions.right) }
+    some(false) => Tally { ..old @actions, missed: one_more(old @actions.missed) }
+    none => old @actions
+  }
+
+  if outcome.is_action_right == true { @actions.right = one_more(@actions.right) }
+  if outcome.is_action_right == false { @actions.missed = one_more(@actions.missed) }
   @situations[outcome.situation] = @of_situation(outcome.situation).after(outcome.is_right())
   sighting = outcome.sighting else return
   record = @of_sighting(sighting).after(outcome.is_identity_right)

@@ -52,6 +52,20 @@ test "a wrong verdict doesn't count against her lights, and either miss counts a
   expect progress.of_class(:ship) == Record { right: 1, missed: 1, owed: 2 }
 }
 
+test "a wrong action counts against the situation and under Actions, but not against her lights" {
+  var progress = Progress {}
+  progress.add(outcome(:head_on, :ship, true))
+  expect progress.actions == Tally {}
+
+  for is_action_right in [true, false] {
+    progress.add(Outcome { ..outcome(:head_on, :ship, true), is_action_right })
+  }
+
+  expect progress.actions == Tally { right: 1, missed: 1 }
+  expect progress.of_situation(:head_on) == Record { right: 2, missed: 1, owed: 2 }
+  expect progress.of_class(:ship) == Record { right: 3 }
+}
+
 test "a missed situation comes up far more often, and the rest still come up" {
   var progress = all_mastered()
   progress.add(outcome(:overtaking_under_sail, :ship, false))
