@@ -1,10 +1,8 @@
 import ./motion { Encounter }
 import ./reckoning { Leg, degrees, her_to_us, us_to_her }
-import ./samples { meet, sample, vessel }
+import ./samples { asked, sample }
 import ./situations { Situation }
 import ./vessels { Vessel }
-
-fn asked(question: Question) -> Decision { Decision.of(question) else panic("it isn't asked") }
 
 // Each choice, its mark and what comes of it.
 fn outcomes(question: Question) -> List<Text> {

@@ -1,9 +1,12 @@
 // Says why an answer is what it is, from what the trainee could see.
 import ./compass { direction, three_figures, turn }
+import ./decisions { Decision }
 import ./lights { Lamp, sidelight_arc }
+import ./passages { Passage }
 import ./questions { Question, Second }
 import ./rules { Meeting, Reason, Tack }
 import ./vessels { Class }
+import ./words
 
 table signal(class: Class) -> Str {
   :motor_boat => "A masthead light above a sidelight means power-driven (Rule 23)."
@@ -108,4 +111,52 @@ fn her_tack(meeting: Meeting) -> Text {
   range = "{three_figures(from)} and {three_figures(direction(from + sidelight_arc))}"
   tack: Tack = rules.tack(meeting.other.heading, meeting.wind)
   "That sidelight puts her heading between {range}, which in this wind can only be {tack} tack."
+}
+
+// Names the right actions that were on offer.
+pub fn right_actions(decision: Decision) -> Text {
+  names = decision.right_actions().map(action => action.title).join(", or ")
+  names[..1].upper_ascii() + names[1..]
+}
+
+// Says why they're right.
+pub fn reason_to_act(decision: Decision) -> Text {
+  if decision.verdict is :she_gives_way { return "She gives way, so we stand on (Rule 17)." }
+  if decision.verdict is :both_turn { return "Head-on, each turns to starboard (Rule 14)." }
+
+  match decision.seen {
+    :red | :green => {
+      side = if decision.seen is :red { "starboard" } else { "port" }
+      stopping = match decision.right_actions() {
+        [:stop] => " The wind bars that turn, so we let her pass."
+        [_, _] => " A stop lets her pass too."
+        else => ""
+      }
+
+      "We saw her {decision.seen}, so {side} is toward her stern.{stopping}"
+    }
+    :both => "We saw both sidelights, so only a turn gets us out of her path."
+    :neither => "We saw no sidelight, so she wasn't coming our way, and either keeps us clear."
+  }
+}
+
+// Says what came of the trainee's action.
+pub fn outcome(decision: Decision, passage: Passage) -> Text {
+  hers: Text = match passage.her_action {
+    :port | :starboard => "She turned to {three_figures(passage.tracks.other.heading)}. "
+    :stop => "She stopped. "
+    :hold_on => ""
+  }
+
+  text = "{hers}With your action, {words.how_near(passage)}."
+  is_wrong_turn = passage.action is :port | :starboard and not decision.is_right(passage.action)
+  if decision.verdict is not :we_give_way or not is_wrong_turn or not passage.crosses_ahead() {
+    return text
+  }
+
+  if passage.tracks.own.kind() is :power and passage.tracks.other.kind() is :power {
+    "{text} We crossed ahead of her, against Rule 15."
+  } else {
+    "{text} We crossed ahead of her, against good seamanship (Rule 8)."
+  }
 }

@@ -1,5 +1,5 @@
 import ./reckoning { degrees, her_to_us, us_to_her }
-import ./samples { sample }
+import ./samples { asked, meet, sample, vessel }
 import ./situations { Situation }
 
 table expected_words(situation: Situation) -> Str {
@@ -166,4 +166,60 @@ test "a vessel that's fishing is told when she has to keep clear" {
   fishing = questions.first_where(question => question.encounter.own.kind() is :fishing)
     else panic("we're sometimes fishing")
   expect duty(fishing).contains(reminder)
+}
+
+test "the right actions on offer are named, with the reason" {
+  (yacht, fishing) = (vessel(0, 6, :yacht), vessel(270, 6, :trawler))
+  (question, names, reason): (Question, Str, Str) = each(
+    (samples.from_port(), "Hold on", "we stand on (Rule 17)."),
+    (samples.from_ahead(), "Turn to starboard", "to starboard (Rule 14)."),
+    (samples.from_starboard(), "Turn to starboard", "red, so starboard is toward her stern."),
+    (samples.yacht_from_port(), "Turn to port", "green, so port is toward her stern."),
+    (samples.sailing_up_astern(90), "Turn to port, or stop", "either keeps us clear."),
+    (meet(yacht, 45, 1.3, fishing, 90), "Stop", "The wind bars that turn, so we let her pass."),
+    (meet(yacht, 45, 1.3, fishing, 270), "Stop, or turn to starboard", "A stop lets her pass too."),
+    (
+      meet(vessel(0, 6), 0, 1.6, vessel(180, 6, :yacht), 90),
+      "Turn to port, or turn to starboard",
+      "her path.",
+    ),
+  )
+
+  expect right_actions(asked(question)) == names
+  expect reason_to_act(asked(question)).ends_with(reason)
+}
+
+test "what came of an action is told, and Rule 15 is cited only between power-driven vessels" {
+  crossed = "miles off. We crossed ahead of her, against"
+  (question, choice, expected): (Question, Int, Text) = each(
+    (samples.from_starboard(), 0, "With your action, we passed 0.61 {crossed} Rule 15."),
+    (samples.from_starboard(), 1, "With your action, we collided."),
+    (samples.from_starboard(), 2, "With your action, we passed 0.61 miles off."),
+    (samples.from_ahead(), 1, "She turned to 240°. With your action, we passed 0.60 miles off."),
+    (samples.from_port(), 0, "She turned to 150°. With your action, we collided."),
+    (
+      samples.yacht_from_port(),
+      2,
+      "With your action, we passed 0.51 {crossed} good seamanship (Rule 8).",
+    ),
+  )
+
+  decision = asked(question)
+  expect outcome(decision, decision.passages[choice]) == expected
+}
+
+test "we're said to have crossed ahead just when a wrong turn did, as we gave way" {
+  question = sample(each(Situation.all), each(0..12))
+  decision = Decision.of(question) else return
+  for passage in decision.passages {
+    text = outcome(decision, passage)
+    has_crossed = question.ruling is :we_give_way(_)
+      and passage.tracks.own.heading != question.encounter.own.heading
+      and not decision.is_right(passage.action)
+      and reckoning.run(question.encounter, passage.tracks.own, passage.tracks.other).crosses_ahead
+    expect text.contains("crossed ahead") == has_crossed
+    expect text.contains("Rule 15") == (has_crossed and question.ruling == :we_give_way(:crossing))
+    expect text.contains("She stopped")
+      == (passage.tracks.other.knots < question.encounter.other.knots)
+  }
 }

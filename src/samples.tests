@@ -1,6 +1,7 @@
 // Questions for other tests to use.
 import random
 import ./compass { direction }
+import ./decisions { Decision }
 import ./motion { Encounter, Vector }
 import ./questions { Question }
 import ./situations { Situation }
@@ -10,6 +11,8 @@ pub fn sample(situation: Situation, seed: Int = 0) -> Question {
   var rng = random.new(seed)
   situations.make_question(situation, edit rng)
 }
+
+pub fn asked(question: Question) -> Decision { Decision.of(question) else panic("it isn't asked") }
 
 // The angles here are in whole degrees.
 pub fn vessel(heading: Int, knots: u8, class: Class = :motor_boat) -> Vessel {

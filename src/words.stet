@@ -1,6 +1,7 @@
 // A sailor's words for the things on the screen.
 import ./compass { Offset, three_figures }
 import ./motion { Encounter }
+import ./passages { Passage }
 import ./questions { Identity }
 import ./rules { Tack }
 
@@ -32,6 +33,11 @@ pub fn identity(of: Identity) -> Str {
     :known(kind) => kind.title
     :unknown => "unknown"
   }
+}
+
+pub fn how_near(passage: Passage) -> Text {
+  if passage.is_collision() { return "we collided" }
+  "we passed {passage.approach.miles.to_fixed(2)} miles off"
 }
 
 expect minutes_and_seconds(125) == "2:05"
