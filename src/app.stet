@@ -1,6 +1,9 @@
 // The program's state, and what the trainee can do to it. There are no ports here.
 import random { Rng }
-import ./questions { Identity }
+import ./actions { Action }
+import ./passages { Passage }
+import ./progress { Progress }
+import ./questions { Identity, Question }
 import ./rounds { Grade, Round }
 import ./rules { Verdict }
 import ./storage { Change, Saved }
@@ -12,6 +15,8 @@ pub type Page = welcome | on_watch | help | logbook
 pub type App {
   pub page: Page = :welcome,
   pub round: Round,
+  // The trainee's verdict, for as long as they're being asked what to do.
+  pub readonly pending_verdict: Verdict? = none,
   // The round's grade, once it has one.
   pub readonly grade: Grade? = none,
   // How many beats of the replay have been shown.
@@ -47,56 +52,112 @@ pub fn App.marks(self) -> Marks {
 
 pub fn App.toggle_letters(edit self) { @change(:wants_letters(not @saved.wants_letters)) }
 
-// Does nothing if it's too soon for a verdict, or there has already been one.
+// The round has counted once, and a miss is both remembered and queued for the file.
+spec fn has_counted(before: App, after: App, given: Grade) -> Bool {
+  after.grade == given
+    and after.pending_verdict is none
+    and after.graded_count == before.graded_count + 1
+    and after.right_count == before.right_count + (if given.outcome.is_right() { 1 } else { 0 })
+    and after.unsaved == before.unsaved + [Change.graded(given.outcome)]
+    and (given.outcome.is_right()
+      or after.saved.progress.of_situation(given.outcome.situation).weight() >= 5)
+    and (given.outcome.is_identity_right
+      or after.saved.progress.of_sighting(after.round.question.sighting()).weight() >= 5)
+}
+
+// A class of lights is only ever put right, or made rarer, by meeting it and naming her type.
+spec fn credits_only_what_was_named(before: Progress, after: Progress, round: Round) -> Bool {
+  every class: Class {
+    (earlier, later) = (before.of_class(class), after.of_class(class))
+    if later.right > earlier.right or later.weight() < earlier.weight() {
+      class == round.question.encounter.other.class
+        and round.identification?.answer == Identity.known(class.kind)
+    }
+  }
+}
+
+// The logbook marks the trainee only on lights that they were shown.
+spec fn marks_only_what_was_shown(before: Progress, after: Progress, question: Question) -> Bool {
+  is_lone_stern_light = question.lamps(0) == [:stern]
+  (is_lone_stern_light or after.lone_stern_light == before.lone_stern_light)
+    and every class: Class {
+      if after.of_class(class) != before.of_class(class) {
+        class == question.encounter.other.class and not is_lone_stern_light
+      }
+    }
+}
+
+// Does nothing if it's too soon for a verdict, or there has already been one. If there's an action
+// to ask for, the round doesn't count yet.
 pub fn App.give_verdict(edit self, verdict: Verdict) {
-  // A round counts once, and a miss is both remembered and queued for the file.
-  claim if (old @grade) is none and (old @round).grade(verdict) is some(given) {
-    @grade == given
-      and @graded_count == old @graded_count + 1
-      and @right_count == old @right_count + (if given.outcome.is_right() { 1 } else { 0 })
-      and @unsaved == old @unsaved + [Change.graded(given.outcome)]
-      and (given.outcome.is_right()
-        or @saved.progress.of_situation(given.outcome.situation).weight() >= 5)
-      and (given.outcome.is_identity_right
-        or @saved.progress.of_sighting(@round.question.sighting()).weight() >= 5)
+  spec is_first = (old @grade) is none and (old @pending_verdict) is none
+  claim if is_first and (old @round).grade(verdict) is some(given) {
+    if @round.decision is none {
+      has_counted(old self, self, given)
+    } else {
+      identical(self, App { ..old self, pending_verdict: verdict })
+    }
   } else {
     identical(self, old self)
   }
 
-  // A class of lights is only ever put right, or made rarer, by meeting it and naming her type.
-  claim every class: Class {
-    spec before = (old self).saved.progress.of_class(class)
-    spec after = @saved.progress.of_class(class)
-    if after.right > before.right or after.weight() < before.weight() {
-      class == @round.question.encounter.other.class
-        and @round.identification?.answer == Identity.known(class.kind)
-    }
-  }
+  claim credits_only_what_was_named(old @saved.progress, @saved.progress, @round)
+  claim marks_only_what_was_shown(old @saved.progress, @saved.progress, @round.question)
 
-  // The logbook marks the trainee only on lights that they were shown.
-  claim every class: Class {
-    if @saved.progress.of_class(class) != (old self).saved.progress.of_class(class) {
-      class == @round.question.encounter.other.class and @round.question.lamps(0) != [:stern]
-    }
-  }
-
-  claim if @saved.progress.lone_stern_light != (old self).saved.progress.lone_stern_light {
-    @round.question.lamps(0) == [:stern]
-  }
-
-  if @grade is not none { return }
+  if @grade is not none or @pending_verdict is not none { return }
   grade = @round.grade(verdict) else return
+  if @round.decision is none { @count(grade) } else { @pending_verdict = verdict }
+}
+
+// Does nothing unless an action is being asked for, and this one is on offer.
+pub fn App.take_action(edit self, action: Action) {
+  claim if (old @pending_verdict) is some(verdict)
+      and (old @round).grade_with_action(verdict, action) is some(given) {
+    has_counted(old self, self, given)
+  } else {
+    identical(self, old self)
+  }
+
+  claim credits_only_what_was_named(old @saved.progress, @saved.progress, @round)
+  claim marks_only_what_was_shown(old @saved.progress, @saved.progress, @round.question)
+
+  verdict = @pending_verdict else return
+  @count(@round.grade_with_action(verdict, action) else return)
+}
+
+// If the trainee quits at the question of what to do, the round counts on the two answers given.
+pub fn App.end_watch(edit self) {
+  claim if (old @pending_verdict) is some(verdict) and (old @round).grade(verdict) is some(given) {
+    has_counted(old self, self, given) and @saved.progress.actions == old @saved.progress.actions
+  } else {
+    identical(self, old self)
+  }
+
+  claim credits_only_what_was_named(old @saved.progress, @saved.progress, @round)
+  claim marks_only_what_was_shown(old @saved.progress, @saved.progress, @round.question)
+
+  verdict = @pending_verdict else return
+  @count(@round.grade(verdict) else return)
+}
+
+fn App.count(edit self, grade: Grade) {
   @change(:graded(grade.outcome))
   @graded_count += 1
   if grade.outcome.is_right() { @right_count += 1 }
+  @pending_verdict = none
   @grade = grade
   @replay_beat = 0
 }
 
+// What came of the trainee's action, once they've taken one.
+pub fn App.passage(self) -> Passage? { (try @round.decision).passage(try @grade?.action) }
+
 pub fn App.next_round(edit self) {
   // Nothing carries over from the last vessel.
   claim @grade is none and @round.identification is none and @round.bearings == [0]
+  claim @pending_verdict is none
 
   @round = Round.new(@saved.progress.next_question(edit @rng))
+  @pending_verdict = none
   @grade = none
 }

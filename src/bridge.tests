@@ -7,6 +7,11 @@ import ./rounds { Round }
 import ./storage { Saved }
 import ./view
 
+// The keys for the three actions on offer.
+pub const left = "\x1b[D"
+pub const up = "\x1b[A"
+pub const right = "\x1b[C"
+
 pub data Bridge { app: App, session: ui.Session }
 
 // Goes past the welcome.
@@ -30,6 +35,14 @@ pub fn Bridge.render(edit self) -> Frame {
 pub fn Bridge.press(edit self, keys: Str) -> Text {
   @session.send_keys(keys, uses_alt: false)
   @render().text()
+}
+
+// Presses these keys, and then takes a right action if one is asked for. Returns the review.
+pub fn Bridge.answer(edit self, keys: Str) -> Text {
+  screen = @press(keys)
+  decision = @app.round.decision else return screen
+  index = decision.passages.find_where(passage => decision.is_right(passage.action))
+  @press([left, up, right][index else panic("one is right")])
 }
 
 pub fn Bridge.wait(edit self, tenths: Int) {

@@ -41,6 +41,11 @@ fn save(edit app: App) {
   storage.save(changes) catch e { app.warning = "Some progress wasn't saved: {e}" }
 }
 
+fn end_watch(edit app: App) {
+  app.end_watch()
+  save(edit app)
+}
+
 // The file is read again, so that nobody is told to delete one that has since been put right.
 fn with_advice(warning: Str) -> Text {
   path = storage.damaged_file() else return warning
@@ -70,10 +75,11 @@ fn main() -> u8 {
   var app = load(options.seed else Random.below(1 << 48))
   app.has_color = terminal.palette(:output) is :ansi16 | :ansi256 | :true_color
   ending = run_on_screen(edit app) catch e {
+    end_watch(edit app)
     return io.report(1, "night-watch: can't use the terminal: {e}")
   }
 
-  save(edit app)
+  end_watch(edit app)
   if app.warning is some(warning) {
     return io.report(1, "night-watch: {system.unquoted_line(with_advice(warning))}")
   }

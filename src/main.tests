@@ -3,8 +3,9 @@ import sockets { FakeSignals }
 import system { FakeDisk, FakeEnv, FakeLog, FakeStdin, FakeStdout }
 import tasks
 import unix { FakeTerminal }
-import ./bridge { Bridge }
+import ./bridge { Bridge, up }
 import ./situations { Situation }
+import ./rounds
 
 const progress_file = "home/.local/state/night-watch/progress.json"
 
@@ -61,7 +62,7 @@ fn saved_rounds() -> Int {
 
 test "answers and the choice of letters are kept for the next watch, however this one ends" {
   run_as_written()
-  Stdin.after(1s, "\rcpwwb1")
+  Stdin.after(1s, "\rcpwwb1{up}")
   Stdin.after(2s, "\rpwwb1" + each("q", "\x03"))
   _ = main()
   expect saved_rounds() == 2 and load(0).marks() is :letters
@@ -70,7 +71,7 @@ test "answers and the choice of letters are kept for the next watch, however thi
 
 test "an answer is saved while the watch goes on, and only once" {
   run_as_written()
-  Stdin.after(1s, "\rpwwb1")
+  Stdin.after(1s, "\rpwwb1{up}")
   Stdin.after(5s, "q")
   _ = tasks.all(
     () => main(),
@@ -81,6 +82,34 @@ test "an answer is saved while the watch goes on, and only once" {
   )
 
   expect saved_rounds() == 1
+}
+
+test "however I quit at the question, the round counts on the two answers given" {
+  run_as_written()
+  var seed = 0
+  while not asks_about_a_motor_boat_to_starboard(App.new(Saved {}, seed).round) { seed += 1 }
+  Env.arguments = ["--seed", "{seed}"]
+  (verdict_key, score) = each(("1", "1/1"), ("2", "0/1 *"))
+  Stdin.after(1s, "\rpwwb{verdict_key}")
+  match each(0..4) {
+    0 => Stdin.after(2s, "q")
+    1 => Stdin.after(2s, "l\x03")
+    2 => Signals.after(3s, :term)
+    else => Signals.after(3s, :hup)
+  }
+
+  _ = main()
+  expect Stdout.out.contains("Hold on")
+  var bridge = Bridge { app: load(0), session: ui.Session.new((80, 20)) }
+  logbook = bridge.press("l").words().list().join(" ")
+  expect logbook.contains("Crossing, she's to starboard {score} Power")
+  expect logbook.contains("Power, under 50 m 1/1") and logbook.contains("Actions -")
+}
+
+fn asks_about_a_motor_boat_to_starboard(round: rounds.Round) -> Bool {
+  round.decision is not none
+    and Situation.of(round.question) is :crossing_to_starboard
+    and round.question.encounter.other.class is :motor_boat
 }
 
 test "--seed chooses the encounters" {
@@ -97,19 +126,19 @@ test "--seed chooses the encounters" {
 test "the watch goes on with a warning if there's no folder for progress" {
   run_as_written()
   _ = Env.vars.swap_remove("HOME")
-  Stdin.after(1s, "\rpwwb1")
+  Stdin.after(1s, "\rpwwb1{up}")
   Stdin.after(2s, "q")
-  expect main() == 1 and Fs.files.is_empty() and Stdout.out.contains("If both hold on")
+  expect main() == 1 and Fs.files.is_empty() and Stdout.out.contains("North ↑")
 }
 
 test "a damaged progress file is left alone, and the watch goes on" {
   run_as_written()
   damaged = each("shopping list", `{"progress":{},"from_a_later_version":1}`)
   write_progress(damaged)
-  Stdin.after(1s, "\rpwwb1")
+  Stdin.after(1s, "\rpwwb1{up}")
   Stdin.after(2s, "q")
   expect main() == 1 and Fs.files[progress_file] == damaged
-  expect Stdout.out.contains("Can't read your progress") and Stdout.out.contains("If both hold on")
+  expect Stdout.out.contains("Can't read your progress") and Stdout.out.contains("North ↑")
 }
 
 test "it says so if the disk is full" {

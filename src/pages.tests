@@ -1,4 +1,4 @@
-import ./bridge { Bridge, after_heading }
+import ./bridge { Bridge, after_heading, left }
 import ./compass { Offset }
 import ./progress { Outcome }
 import ./questions { Question }
@@ -90,7 +90,8 @@ test "Unknown for a lone stern light doesn't put right a miss on her other light
   _ = bridge.press("\r")
   for _ in 0..2 {
     bridge.app.round = Round.new(question)
-    _ = bridge.press("wwwwub{verdict_key}\r")
+    _ = bridge.answer("wwwwub{verdict_key}")
+    _ = bridge.press("\r")
   }
 
   logbook = bridge.press("l")
@@ -109,7 +110,8 @@ test "a guess at a lone stern light isn't marked against lights that she never s
   question = bridge.app.round.question
   expect question.encounter.other.class is :motor_boat and question.lamps(0) == [:stern]
 
-  logbook = bridge.press("pwwb1l")
+  _ = bridge.answer("pwwb1")
+  logbook = bridge.press("l")
   expect score(logbook, Situation.of(question).title) == "0/1 *"
   expect score(logbook, "Power, under 50 m") == "-"
 }
@@ -126,7 +128,8 @@ fn sample_where(situation: Situation, is_wanted: fn(Question) -> Bool) -> Questi
 // Plays a round with these keys, and returns the logbook after it.
 fn logbook_after(edit bridge: Bridge, question: Question, keys: Str) -> Text {
   bridge.app.round = Round.new(question)
-  logbook = bridge.press("{keys}\rl")
+  _ = bridge.answer(keys)
+  logbook = bridge.press("\rl")
   _ = bridge.press("l")
   logbook
 }
@@ -170,4 +173,21 @@ test "Actions has a line of its own, with no star" {
   saved.progress.actions = progress.Tally { right: 1, missed: 2 }
   var bridge = Bridge { app: app.App.new(saved, 0), session: ui.Session.new((80, 20)) }
   expect score(bridge.press("l"), "Actions") == "1/3"
+}
+
+test "a wrong action is a miss for the round and its situation, and for no lights" {
+  var bridge = Bridge.asking(samples.from_starboard())
+  logbook = bridge.press("pwwb1{left}l")
+  expect logbook.contains("0 of 1 right") and score(logbook, "Actions") == "0/1"
+  expect score(logbook, "Crossing, she's to starboard") == "0/1 *"
+  expect score(logbook, "Power, under 50 m") == "1/1"
+}
+
+test "a round with no action to ask ends at the verdict, and isn't counted under Actions" {
+  (question, keys) =
+    each((samples.fast_on_the_beam(), "pwwb1"), (sample(:clear_of_fishing), "fwwb4"))
+  var bridge = Bridge.asking(question)
+  screen = bridge.press(keys)
+  expect screen.contains("If both hold on") and screen.count("✓ Right.") == 2
+  expect screen.contains("1 of 1 right") and score(bridge.press("{left}l"), "Actions") == "-"
 }

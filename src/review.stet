@@ -1,10 +1,13 @@
-// The screen after a verdict, which replays the encounter and explains the answers.
+// The screen after the last answer, which replays the encounter and explains the answers.
 import extra/term_ui as ui
 import extra/tui { Run }
 import ./app { App }
 import ./chart
 import ./controls { is_pressed }
+import ./decisions { Decision }
 import ./explanations
+import ./passages { Passage }
+import ./questions { Question }
 import ./rounds { Grade, Round }
 import ./theme
 import ./words
@@ -19,7 +22,13 @@ pub fn show(edit app: App, grade: Grade) {
       ui.canvas((edit frame) => chart.draw(edit frame, app.round, part, app.marks()))
     })
 
-    ui.scroll("explanation", () => explanation(app.round, grade))
+    ui.scroll("explanation", () => {
+      if app.round.decision is some(decision) and app.passage() is some(mine) {
+        explanation_with_action(app.round, grade, decision, mine)
+      } else {
+        explanation(app.round, grade)
+      }
+    })
   })
 
   if app.replay_beat < replay_beats and ui.every("replay", beat) { app.replay_beat += 1 }
@@ -28,7 +37,32 @@ pub fn show(edit app: App, grade: Grade) {
 }
 
 fn explanation(round: Round, grade: Grade) {
-  question = round.question
+  ui.label("")
+  identity_mark(round.question, grade)
+  paragraph(explanations.her_lights(round.question))
+  ui.label("")
+  verdict_mark(round.question, grade)
+  risk_and_duty(round)
+}
+
+// The marks come first, so that all three show on the smallest screen.
+fn explanation_with_action(round: Round, grade: Grade, decision: Decision, mine: Passage) {
+  identity_mark(round.question, grade)
+  verdict_mark(round.question, grade)
+  mark(
+    grade.outcome.is_action_right == true,
+    explanations.right_actions(decision),
+    mine.action.title,
+  )
+  paragraph(explanations.reason_to_act(decision))
+  paragraph(explanations.outcome(decision, mine))
+  ui.label("")
+  paragraph(explanations.her_lights(round.question))
+  ui.label("")
+  risk_and_duty(round)
+}
+
+fn identity_mark(question: Question, grade: Grade) {
   answer = grade.identification.answer
   truth: Text = match question.identity(0) {
     :unknown => "Her type can't be known"
@@ -37,18 +71,21 @@ fn explanation(round: Round, grade: Grade) {
     :known(kind) => "She is {kind.title}"
   }
 
-  ui.label("")
   mark(grade.outcome.is_identity_right, truth, words.identity(answer))
-  paragraph(explanations.her_lights(question))
-  ui.label("")
+}
+
+fn verdict_mark(question: Question, grade: Grade) {
   mark(
     grade.outcome.is_verdict_right,
     question.ruling.verdict().title,
     grade.verdict.title.lower_ascii(),
   )
-  paragraph(explanations.risk(question, round.last_bearing()))
+}
+
+fn risk_and_duty(round: Round) {
+  paragraph(explanations.risk(round.question, round.last_bearing()))
   ui.label("")
-  paragraph(explanations.duty(question))
+  paragraph(explanations.duty(round.question))
 }
 
 // A rule's number stays on the same line as the word.

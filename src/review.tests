@@ -1,4 +1,4 @@
-import ./bridge { Bridge }
+import ./bridge { Bridge, left, right, up }
 import ./samples { sample }
 import ./situations { Situation }
 
@@ -14,7 +14,7 @@ fn beside_replay(screen: Str) -> Text {
 test "the review explains this vessel, by the last bearing that was taken" {
   question = sample(each(Situation.all))
   var bridge = Bridge.asking(question, large)
-  text = beside_replay(bridge.press("pwwbwbw1"))
+  text = beside_replay(bridge.answer("pwwbwbw1"))
   expect text.contains(explanations.her_lights(question))
   expect text.contains(explanations.risk(question, 180))
   expect text.ends_with(explanations.duty(question))
@@ -31,9 +31,10 @@ test "each verdict is marked right or wrong, and a wrong one is corrected" {
   (key, said) =
     each(("1", "we give way"), ("2", "she gives way"), ("3", "both turn"), ("4", "no risk"))
   var bridge = Bridge.asking(sample(situation), large)
-  screen = bridge.press("pwwb{key}")
+  screen = bridge.answer("pwwb{key}")
   mark: Text = if key == right_key { "✓ Right." } else { "✗ Wrong. You said: {said}. →" }
-  expect beside_replay(screen).contains("{mark} {truth}. Her bearing")
+  next = if bridge.app.round.decision is none { "Her bearing" } else { "✓ Right." }
+  expect beside_replay(screen).contains("{mark} {truth}. {next}")
   expect screen.contains(if key == right_key { "1 of 1 right" } else { "0 of 1 right" })
 }
 
@@ -55,7 +56,7 @@ test "each identification is marked right or wrong, and a wrong one is corrected
 
   var bridge = Bridge.asking(sample(situation), large)
   mark: Text = if key == right_key { "✓ Right." } else { "✗ Wrong. You said: {said}. →" }
-  expect beside_replay(bridge.press("{key}wwb1")).starts_with("{mark} {truth}.")
+  expect beside_replay(bridge.answer("{key}wwb1")).starts_with("{mark} {truth}.")
 }
 
 test "a lucky guess at a lone stern light is corrected to unknown" {
@@ -64,8 +65,8 @@ test "a lucky guess at a lone stern light is corrected to unknown" {
     else panic("we sometimes overtake a yacht")
   (key, mark) = each(("u", "✓ Right."), ("s", "✗ Wrong. You said: sailing. →"))
   var bridge = Bridge.asking(question, large)
-  expect beside_replay(bridge.press("{key}wwb1"))
-    .starts_with("{mark} Her type can't be known. A lone stern light")
+  text = beside_replay(bridge.answer("{key}wwb1"))
+  expect text.starts_with("{mark} Her type can't be known.") and text.contains("A lone stern light")
 }
 
 test "once she has turned her stern to us, Unknown is right, but we did see what she is" {
@@ -81,7 +82,7 @@ test "once she has turned her stern to us, Unknown is right, but we did see what
 test "the replay starts at 0:00, and has letters on her arcs if they're wanted" {
   wants_letters = each(true, false)
   var bridge = Bridge.asking(sample(:head_on), large)
-  screen = bridge.press(if wants_letters { "cpwwb3" } else { "pwwb3" })
+  screen = bridge.answer(if wants_letters { "cpwwb3" } else { "pwwb3" })
   expect screen.contains("│0:00  ")
 
   rows = screen.lines().filter_map(row => row.split_text("│").get(1))
@@ -90,14 +91,52 @@ test "the replay starts at 0:00, and has letters on her arcs if they're wanted" 
 
 test "the answers can't be changed once they're marked" {
   var bridge = Bridge.asking(sample(:head_on), large)
-  marked = bridge.press("swwb1")
-  expect bridge.press("pbw3") == marked
+  marked = bridge.answer("swwb1")
+  expect bridge.press("pbw3{left}{up}") == marked
 }
 
 test "the whole explanation can be scrolled to on the smallest screen" {
   question = sample(each(Situation.all))
   var bridge = Bridge.asking(question, (80, 20))
-  _ = bridge.press("uwwb3")
+  _ = bridge.answer("uwwb3")
   text = beside_replay(bridge.press("\x1b[B".repeat(20)).replace("┃", " "))
   expect text.ends_with(explanations.duty(question))
+}
+
+test "the third mark names the right action, says why, and says what came of mine" {
+  (key, mark, outcome) = each(
+    (right, "✓ Right.", "we passed 0.61 miles off. A masthead"),
+    (up, "✗ Wrong. You said: hold on. →", "we collided."),
+    (left, "✗ Wrong. You said: turn to port. →", "we passed 0.61 miles off. We crossed ahead"),
+  )
+
+  var bridge = Bridge.asking(samples.from_starboard(), large)
+  expect beside_replay(bridge.press("p{each("ww", "wwww")}b1{key}")).contains(
+    "We give way. {mark} Turn to starboard. We saw her red, so starboard is toward her stern. "
+      + "With your action, {outcome}"
+  )
+}
+
+test "a right action after a wrong verdict is marked right, and the round is a miss" {
+  var bridge = Bridge.asking(samples.from_port(), large)
+  screen = bridge.press("pwwb1{up}")
+  expect beside_replay(screen).contains("→ She gives way. ✓ Right. Hold on.")
+  expect screen.contains("0 of 1 right")
+}
+
+test "crossing ahead of a yacht isn't put under Rule 15" {
+  var bridge = Bridge.asking(samples.yacht_from_port(), large)
+  text = beside_replay(bridge.press("swwb1{right}"))
+  expect text.contains("We crossed ahead") and not text.contains("Rule 15")
+}
+
+test "all three marks show on the smallest screen, even with wrong answers and a warning" {
+  set_time_limit(120s)
+  var bridge = Bridge.asking(sample(each(Situation.all), each(0..12)), (80, 20))
+  bridge.app.warning = "A warning takes a row."
+  decision = bridge.app.round.decision else return
+  choice = each(0..3)
+  text = beside_replay(bridge.press("nwwb4{[left, up, right][choice]}").replace("┃", " "))
+  expect text.count("✓ Right.") + text.count("✗ Wrong.") == 3
+  expect text.contains(explanations.outcome(decision, decision.passages[choice]))
 }

@@ -1,4 +1,6 @@
-// One vessel, from when her lights are first seen until the trainee gives a verdict.
+// One vessel, from when her lights are first seen until the trainee's last answer.
+import ./actions { Action }
+import ./decisions { Decision }
 import ./progress { Outcome }
 import ./questions { Identity, Question, Second, Sighting, last_second, settling_time }
 import ./rules { Verdict }
@@ -11,18 +13,28 @@ pub type Step = identify | wait | take_bearing | give_verdict
 
 pub type Round {
   pub readonly question: Question,
+  // The choice of action that follows the verdict, if there's one to ask for.
+  pub readonly decision: Decision?,
   pub readonly second: Second = 0,
   // When each bearing was taken. The lookout takes the first, so there's always one to compare
   // with.
   pub readonly bearings: List<Second> = [0],
   pub readonly identification: Identification? = none,
 }
+  claim identical(@decision, Decision.of(@question))
   claim @bearings.size > 0 and @bearings[0] == 0
   claim every second in @bearings { second <= @bearings[@bearings.size - 1] <= @second }
 
-pub data Grade { identification: Identification, verdict: Verdict, outcome: Outcome }
+pub data Grade {
+  identification: Identification,
+  verdict: Verdict,
+  action: Action? = none,
+  outcome: Outcome,
+}
 
-pub fn Round.new(take question: Question) -> Round { Round { question } }
+pub fn Round.new(take question: Question) -> Round {
+  Round { decision: Decision.of(question), question }
+}
 
 // The clock stops while the vessels are still well apart, so nobody runs out of time.
 pub fn Round.advance(edit self, seconds: Second) { @second = min(@second + seconds, last_second) }
@@ -94,4 +106,27 @@ pub fn Round.grade(self, verdict: Verdict) -> Grade? {
   }
 
   Grade { identification, verdict, outcome }
+}
+
+// Grades all three answers. Returns none if it's too soon, or this action isn't on offer.
+pub fn Round.grade_with_action(self, verdict: Verdict, action: Action) -> Grade? {
+  // The action is marked by the true verdict, and changes neither of the other marks.
+  claim if @grade(verdict) is some(first_two)
+      and @decision is some(decision)
+      and decision.passage(action) is not none {
+    result == Grade {
+      ..first_two,
+      action,
+      outcome: Outcome { ..first_two.outcome, is_action_right: decision.is_right(action) },
+    }
+  } else {
+    result is none
+  }
+
+  decision = try @decision
+  if decision.passage(action) is none { return none }
+  var grade = try @grade(verdict)
+  grade.action = action
+  grade.outcome.is_action_right = decision.is_right(action)
+  grade
 }

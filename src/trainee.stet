@@ -1,5 +1,6 @@
 // A model trainee, who knows only what the screen shows. The program never calls this. It's here to
 // prove that every question can be answered, so it has to stay apart from the code that grades.
+import ./actions { Action }
 import ./compass { Direction, Offset, Reading, reading, turn }
 import ./lights { Color }
 import ./questions { Identity, Question, Second }
@@ -74,6 +75,18 @@ fn decide_under_sail(clues: Clues, her_side: Side) -> Verdict {
   is_she_upwind = angle_between(clues.wind, clues.later_bearing).abs() < 90
   must_she = if is_she_on_port == are_we_on_port { is_she_upwind } else { is_she_on_port }
   if must_she { :she_gives_way } else { :we_give_way }
+}
+
+// Whether the trainee would take this action, given the true verdict and the colors of her lights.
+pub fn would_take(action: Action, verdict: Verdict, colors: [Color]) -> Bool {
+  if verdict is :she_gives_way { return action is :hold_on }
+  if verdict is :both_turn { return action is :starboard }
+  match action {
+    :hold_on => false
+    :port => side(colors) is not :port
+    :starboard => side(colors) is not :starboard
+    :stop => side(colors) is not :bow
+  }
 }
 
 // What the screen shows when a bearing is taken at this second.

@@ -45,6 +45,9 @@ fn on_watch(edit app: App) -> List<Run> {
   if app.grade is some(grade) {
     review.show(edit app, grade)
     offer("Enter", "next") + offer("R", "replay") + offer("↑↓", "scroll")
+  } else if app.pending_verdict is not none and app.round.decision is some(decision) {
+    watch.ask_for_action(edit app, decision)
+    offer("←↑→", "choose")
   } else {
     watch.show(edit app)
     offer("B", "bearing") + offer("W", "wait a minute")

@@ -1,4 +1,5 @@
-import ./bridge { Bridge, after_heading }
+import ./actions { Action }
+import ./bridge { Bridge, after_heading, left, right, up }
 import ./compass { Reading }
 import ./lights { Color }
 import ./questions { Identity }
@@ -32,7 +33,7 @@ test "a verdict is ignored until it can be known, and then counts once" {
   expect bridge.press("1").contains("What is she?")
   expect bridge.press("pb1").contains("Watch her until 2:00")
   expect bridge.press("ww1").contains("Press B") and bridge.app.graded_count == 0
-  _ = bridge.press("b1234")
+  _ = bridge.answer("b1234")
   expect bridge.app.graded_count == 1 and bridge.app.grade?.verdict == :we_give_way
   expect bridge.press("\r").contains("What is she?")
 }
@@ -65,14 +66,14 @@ test "any keys can be pressed on a screen of any size" (columns: u8, rows: u8, c
 test "the review marks each answer, and gives the right one" {
   var bridge = Bridge.new(1)
   expect bridge.app.round.question.ruling == :we_give_way(:port_tack)
-  screen = bridge.press("pwwb1")
+  screen = bridge.answer("pwwb1")
   expect screen.contains("Wrong. You said: power-driven.") and screen.contains("She is sailing.")
   expect screen.contains("Right. We give way.") and screen.contains("0 of 1 right")
 }
 
 test "the replay runs for five seconds, and R starts it again" {
   var bridge = Bridge.new()
-  start = bridge.press("pwwb1")
+  start = bridge.answer("pwwb1")
   bridge.wait(60)
   expect bridge.app.replay_beat == 50 and bridge.press("") != start
   expect bridge.press("r") == start
@@ -89,7 +90,7 @@ test "C turns the lights into letters, and back" {
 
 test "on every screen, a light's letter is in that light's color" {
   var bridge = Bridge { app: App.new(Saved {}, 1), session: ui.Session.new((80, 24)) }
-  _ = bridge.press(each("c", "c?", "c\r", "c\rpwwb1"))
+  _ = bridge.press(each("c", "c?", "c\r", "c\rpwwb1", "c\rpwwb1{up}"))
   colors = Color.all.map(color => theme.lamp_color(color))
   var seen = List<Color>()
   for run in bridge.render()
@@ -123,7 +124,8 @@ test "the help and the logbook hold the clock, and lead back to the same vessel"
 
 test "the logbook marks what was missed" {
   var bridge = Bridge.new(1)
-  screen = bridge.press("swwb2l").words().list().join(" ")
+  _ = bridge.answer("swwb2")
+  screen = bridge.press("l").words().list().join(" ")
   expect screen.contains("Sailing, opposite tacks 0/1 *")
   expect screen.contains("Sailing, red over green 1/1 ") and screen.contains("Trawling -")
 }
@@ -170,6 +172,28 @@ fn key_offered(screen: Str, heading: Str, label: Str) -> Text {
   before.last_bytes(1)
 }
 
+// The key for the first action on offer that the model trainee would take.
+fn action_key(screen: Str) -> Text {
+  told = after_heading(screen, "Verdict")
+  verdict = Verdict.all.first_where(verdict => told.starts_with(verdict_label(verdict)))
+    else panic("the verdict isn't given")
+  choices: List<(Str, Action, Str)> = [
+    ("↑ Hold on", :hold_on, up),
+    ("← Stop", :stop, left),
+    ("→ Stop", :stop, right),
+    ("← Port", :port, left),
+    ("→ Starboard", :starboard, right),
+  ]
+
+  for (label, action, key) in choices {
+    if screen.contains(label) and trainee.would_take(action, verdict, read_clues(screen).colors) {
+      return key
+    }
+  }
+
+  panic("nothing seems right in {screen}")
+}
+
 test "a trainee who reads only the smallest screen, with no color, gets every answer right" {
   set_time_limit(120s)
   var bridge = Bridge.new(7, (80, 20))
@@ -180,11 +204,13 @@ test "a trainee who reads only the smallest screen, with no color, gets every an
     clues = read_clues(helm)
     identity_key = key_offered(helm, "She is", identity_label(trainee.identify(clues.colors)))
     verdict_key = key_offered(helm, "Verdict", verdict_label(trainee.decide(clues)))
-    screen = bridge.press("{identity_key}{verdict_key}")
-    expect screen.count("✓ Right.") == 2
+    var screen = bridge.press("{identity_key}{verdict_key}")
+    is_asked = screen.contains("What do you do?")
+    if is_asked { screen = bridge.press(action_key(screen)) }
+    expect screen.count("✓ Right.") == if is_asked { 3 } else { 2 }
     _ = bridge.press("\r")
   }
 
-  expect bridge.app.right_count == 200
+  expect bridge.app.right_count == 200 and bridge.app.saved.progress.actions.right >= 100
   expect Situation.all.all(situation => bridge.app.saved.progress.of_situation(situation).right > 0)
 }

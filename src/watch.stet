@@ -1,10 +1,11 @@
 // The screen for standing watch: the view from the helm, with our own vessel and the questions
 // below.
 import extra/term_ui as ui
-import extra/tui { Run, Style }
+import extra/tui { Key, Run, Style }
 import ./app { App }
 import ./compass { three_figures }
 import ./controls { is_pressed, line, offer }
+import ./decisions { Decision }
 import ./helm
 import ./questions { Identity, Second, last_second, settling_time }
 import ./rounds { Round }
@@ -30,6 +31,8 @@ table verdict_key(verdict: Verdict) -> Char {
   :no_risk       => '4'
 }
 
+const action_keys: [(Key, Str); 3] = [(:left, "←"), (:up, "↑"), (:right, "→")]
+
 pub fn show(edit app: App) {
   ui.canvas((edit frame) => helm.draw(edit frame, app.round, app.marks()))
   ui.column(padding: (1, 0), () => {
@@ -43,6 +46,18 @@ pub fn show(edit app: App) {
   if is_pressed('b') { app.round.take_bearing() }
   if is_pressed('w') { app.round.advance(60) }
   if app.round.second < last_second and ui.every("sea", beat) { app.round.advance(1) }
+}
+
+// The clock is held here, and the first two answers can no longer be changed.
+pub fn ask_for_action(edit app: App, decision: Decision) {
+  ui.canvas((edit frame) => helm.draw(edit frame, app.round, app.marks()))
+  ui.column(padding: (1, 0), () => {
+    own_vessel(app.round)
+    bearing_log(app.round)
+    true_verdict(decision.verdict, app.pending_verdict == decision.verdict)
+    action_choices(edit app, decision)
+    ui.label(action_prompt(app.round, decision), style: theme.strong)
+  })
 }
 
 fn heading(title: Str) -> List<Run> { [Run { text: title.pad_end(9), style: theme.muted }] }
@@ -103,4 +118,29 @@ fn prompt(round: Round) -> Text {
 
   note = if round.second == last_second { " The clock is held for you." } else { "" }
   words.minutes_and_seconds(round.second).pad_end(9) + task + note
+}
+
+fn true_verdict(verdict: Verdict, was_given: Bool) {
+  remark = if was_given { ", as you said." } else { ", which isn't what you said." }
+  line(
+    heading("Verdict") + [Run { text: verdict.title, style: theme.strong }, Run { text: remark }]
+  )
+}
+
+fn action_choices(edit app: App, decision: Decision) {
+  var runs = heading("Action")
+  for index, passage in decision.passages {
+    (key, arrow) = action_keys[index]
+    if ui.is_pressed(key) { app.take_action(passage.action) }
+    runs += offer(arrow, words.choice(passage))
+  }
+
+  line(runs)
+}
+
+fn action_prompt(round: Round, decision: Decision) -> Text {
+  could_cross = decision.verdict is :we_give_way and decision.seen is :red | :green
+  caution = if could_cross { " Don't cross ahead of her." } else { "" }
+  words.minutes_and_seconds(round.second).pad_end(9)
+    + "What do you do?{caution} The clock is held for you."
 }

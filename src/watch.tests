@@ -84,3 +84,34 @@ test "she's said to be closing while her range falls, and opening while it grows
     bridge.app.round.advance(20)
   }
 }
+
+test "the question offers each turn with its new heading, or a stop in its place" {
+  (question, last_choice, caution) = each(
+    (samples.from_starboard(), "Starboard to 060°", "Don't cross ahead of her. "),
+    (samples.yacht_from_port(), "Starboard to 060°", "Don't cross ahead of her. "),
+    (samples.from_port(), "Starboard to 060°", ""),
+    (samples.from_ahead(), "Starboard to 060°", ""),
+    (samples.sailing_up_astern(90), "Stop", ""),
+    (samples.sailing_up_astern(105), "Starboard to 060°", ""),
+  )
+
+  var bridge = Bridge.asking(question)
+  screen = bridge.press("pwwb1")
+  expect after_heading(screen, "Action") == "← Port to 300°  ↑ Hold on  → {last_choice}"
+  expect after_heading(screen, "2:00") == "What do you do? {caution}The clock is held for you."
+}
+
+test "the helm gives the true verdict before it asks, whichever was given" {
+  key = each("1", "2", "3", "4")
+  var bridge = Bridge.asking(samples.from_port())
+  expect after_heading(bridge.press("pwwb{key}"), "Verdict")
+    == "She gives way, {if key == "2" { "as" } else { "which isn't what" }} you said."
+}
+
+test "the question holds the clock, and the answers before it can't be changed" {
+  var bridge = Bridge.asking(samples.from_starboard())
+  question = bridge.press("pwwb2")
+  bridge.wait(20)
+  expect bridge.press("swb1\r") == question and bridge.press("l\r?\r") == question
+  expect bridge.app.round.identification?.answer == :known(:power)
+}

@@ -35,6 +35,16 @@ pub fn identity(of: Identity) -> Str {
   }
 }
 
+pub fn choice(passage: Passage) -> Text {
+  heading = three_figures(passage.tracks.own.heading)
+  match passage.action {
+    :port => "Port to {heading}"
+    :hold_on => "Hold on"
+    :starboard => "Starboard to {heading}"
+    :stop => "Stop"
+  }
+}
+
 pub fn how_near(passage: Passage) -> Text {
   if passage.is_collision() { return "we collided" }
   "we passed {passage.approach.miles.to_fixed(2)} miles off"

@@ -2,7 +2,7 @@
 // saves.
 import exec
 import net
-import settings
+import system
 import tasks
 import extra/tui
 
@@ -16,7 +16,7 @@ fn wait_for(terminal: net.Conn, edit screen: tui.Pane, text: Str) {
 
 // Runs the program once. Each step is the text to wait for, and then the keys to type.
 fn play(steps: [(Str, Str)]) {
-  program = settings.program("PROGRAM") else panic("PROGRAM isn't set")
+  program = Env.get("PROGRAM") else panic("PROGRAM isn't set")
   options = exec.Start {
     input: :terminal,
     output: :terminal,
@@ -26,7 +26,8 @@ fn play(steps: [(Str, Str)]) {
     input_permit: exec.any_input(),
   }
 
-  :started(child) = exec.start(program, options) else panic("it didn't start")
+  // With this seed and no progress, we're overtaking, and are asked what to do.
+  :started(child) = exec.start("{program} --seed 89", options) else panic("it didn't start")
   terminal = Exec.stream(child, :input) else panic("it has no terminal")
   var screen = tui.Pane.new(80, 24, 0)
   for (text, keys) in steps {
@@ -45,7 +46,8 @@ fn main() {
     ("What is she?", "p"),
     ("take another bearing", "wwb"),
     ("What's your verdict?", "4"),
-    ("If both hold on", "q"),
+    ("What do you do?", "\x1b[A"),
+    ("we collided", "q"),
   ])
 
   // The next watch has that round in its logbook.
