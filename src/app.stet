@@ -21,6 +21,8 @@ pub type App {
   pub readonly grade: Grade? = none,
   // How many beats of the replay have been shown.
   pub replay_beat: Size = 0,
+  // Whether the replay shows a right action in place of the trainee's wrong one.
+  pub shows_right_action: Bool = false,
   pub readonly saved: Saved,
   // The changes to `saved` that haven't been written to its file yet.
   pub unsaved: List<Change> = [],
@@ -147,6 +149,7 @@ fn App.count(edit self, grade: Grade) {
   @pending_verdict = none
   @grade = grade
   @replay_beat = 0
+  @shows_right_action = false
 }
 
 // What came of the trainee's action, once they've taken one.

@@ -1,9 +1,11 @@
-// The replay from overhead, with north up. It shows what happens if both vessels hold on.
+// The replay from overhead, with north up.
 import extra/tui { Frame, Style }
 import ./compass { Direction, direction, three_figures, turn }
 import ./lights { Lamp }
-import ./motion { Vector }
+import ./motion { Tracks, Vector, action_second }
+import ./passages { Passage }
 import ./plots { Plot, Point, nearest }
+import ./questions { Second }
 import ./rounds { Round }
 import ./theme { Marks }
 import ./vessels { Vessel }
@@ -19,6 +21,9 @@ const deck_lamps: [Lamp; 3] = [:stern, :starboard, :port]
 
 const our_track = theme.on_night(:rgb(110, 180, 255))
 const her_track = theme.on_night(:rgb(255, 200, 90))
+
+// What's replayed. The vessels move for `duration` seconds, and their tracks go on until `end`.
+pub type Scene { tracks: Tracks, bearings: List<Second>, duration: F64, end: F64, has_cross: Bool }
 
 // Text on the chart, and the places where it may go, best first.
 data Symbol { text: Text, style: Style, places: List<Point> }
@@ -47,54 +52,78 @@ fn fit(positions: [Vector], frame: Frame) -> Projection {
 }
 
 // A pass plays until she's past. A collision course stops short, with the vessels still apart.
-fn duration(round: Round) -> F64 {
-  share = if round.question.ruling is :no_risk { 1.3 } else { 0.5 }
-  max(round.question.approach.second * share, F64(round.last_bearing()))
+pub fn Scene.holding_on(round: Round) -> Scene {
+  question = round.question
+  share = if question.ruling is :no_risk { 1.3 } else { 0.5 }
+  duration = max(question.approach.second * share, F64(round.last_bearing()))
+  Scene {
+    tracks: passages.tracks_after(question.encounter, :hold_on, :hold_on),
+    bearings: round.shown_bearings(),
+    duration,
+    end: max(duration, question.approach.second),
+    has_cross: question.ruling is not :no_risk,
+  }
+}
+
+// Any bearing after 2:00 was taken on a course that may not have been sailed, so it's left out.
+pub fn Scene.as_sailed(passage: Passage) -> Scene {
+  Scene {
+    tracks: passage.tracks,
+    bearings: [0, action_second],
+    duration: F64(passage.last_second),
+    end: F64(passage.last_second),
+    has_cross: passage.is_collision(),
+  }
 }
 
 // `part` runs from 0 at the start of the replay to 1 at its end.
-pub fn draw(edit frame: Frame, round: Round, part: F64, marks: Marks) {
-  encounter = round.question.encounter
-  now = duration(round) * part
-  end = max(duration(round), round.question.approach.second)
-  ours = [0.0, now, end].map(second => encounter.own_position(second))
-  hers = [0.0, now, end].map(second => encounter.other_position(second))
+pub fn draw(edit frame: Frame, scene: Scene, part: F64, marks: Marks) {
+  tracks = scene.tracks
+  now = scene.duration * part
+  bend = min(F64(action_second), scene.end)
+  seconds = [0.0, min(now, bend), now, max(now, bend), scene.end]
+  ours = seconds.map(second => tracks.own_position(second))
+  hers = seconds.map(second => tracks.other_position(second))
   projection = fit(ours + hers, frame)
-  (us, her) = (projection.point(ours[1]), projection.point(hers[1]))
+  (us, her) = (projection.point(ours[2]), projection.point(hers[2]))
 
   var plot = Plot.new()
-  for second in round.shown_bearings() {
+  for second in scene.bearings {
     if F64(second) > now { continue }
-    from = projection.point(encounter.own_position(F64(second)))
-    plot.line(from, projection.point(encounter.other_position(F64(second))), theme.faint, 2.0)
+    from = projection.point(tracks.own_position(F64(second)))
+    plot.line(from, projection.point(tracks.other_position(F64(second))), theme.faint, 2.0)
   }
 
-  plot_track(edit plot, ours.map(position => projection.point(position)), our_track)
-  plot_track(edit plot, hers.map(position => projection.point(position)), her_track)
-  plot_arcs(edit plot, encounter.other, her)
+  meeting = tracks.meeting(nearest(now))
+  have_we_turned = tracks.own.heading != tracks.before.own.heading
+  has_she_turned = tracks.other.heading != tracks.before.other.heading
+  plot_track(edit plot, ours.map(place => projection.point(place)), have_we_turned, our_track)
+  plot_track(edit plot, hers.map(place => projection.point(place)), has_she_turned, her_track)
+  plot_arcs(edit plot, meeting.other, her)
   plot.paint(edit frame)
 
   // What matters most has the first choice of place.
-  away_from_her = compass.reciprocal(encounter.bearing(nearest(now)))
   var symbols: List<Symbol> = [
-    marker(encounter.other, [her], her_track),
-    marker(encounter.own, along(us, away_from_her), our_track),
+    marker(meeting.other, [her], her_track),
+    marker(meeting.own, along(us, compass.reciprocal(meeting.bearing)), our_track),
   ]
-  if round.question.ruling is not :no_risk {
-    places = along(projection.point(ours[2]), encounter.own.heading)
+  if scene.has_cross {
+    places = along(projection.point(ours[4]), tracks.own.heading)
     symbols.push(Symbol { text: "✕", style: theme.strong, places })
   }
 
   symbols += [name("HER", her, us, her_track), name("US", us, her, our_track)]
-  if marks is :letters { symbols += arc_letters(encounter.other, her) }
+  if marks is :letters { symbols += arc_letters(meeting.other, her) }
   put_apart(edit frame, symbols)
-  put_captions(edit frame, round, nearest(now))
+  put_captions(edit frame, tracks, nearest(now))
 }
 
-// The track is solid up to where she is, and dotted from there on.
-fn plot_track(edit plot: Plot, points: [Point], style: Style) {
-  plot.line(points[1], points[2], style, 4.0)
-  plot.line(points[0], points[1], style)
+// The track is solid up to where she is, and dotted from there on. Each part has a point where it
+// may bend. A straight track is drawn without them, so that its dots are evenly spaced.
+fn plot_track(edit plot: Plot, points: [Point], has_bend: Bool, style: Style) {
+  step = if has_bend { 1 } else { 2 }
+  for from in 2..4 by step { plot.line(points[from], points[from + step], style, 4.0) }
+  for from in 0..2 by step { plot.line(points[from], points[from + step], style) }
 }
 
 fn around(center: Point, toward: Direction, dots: F64) -> Point {
@@ -170,17 +199,14 @@ fn cells_under(text: Str, middle: Point) -> List<(Int, Int)> {
   List.filled_by(width, index => (column - width / 2 + index, row))
 }
 
-fn put_captions(edit frame: Frame, round: Round, second: Int) {
-  encounter = round.question.encounter
-  wind = "Wind {arrow(compass.reciprocal(encounter.wind))} from {three_figures(encounter.wind)}"
+fn put_captions(edit frame: Frame, tracks: Tracks, second: Int) {
+  meeting = tracks.meeting(second)
+  wind = "Wind {arrow(compass.reciprocal(meeting.wind))} from {three_figures(meeting.wind)}"
   frame.put(0, 0, "North ↑  {wind}", theme.muted)
 
-  range = "{encounter.range(second).to_fixed(1)} miles"
+  range = "{tracks.range(second).to_fixed(1)} miles"
   frame.put(0, frame.rows - 1, "{words.minutes_and_seconds(second)}  {range}  We see", theme.muted)
-  for lamp in lights.visible(
-    encounter.other,
-    encounter.meeting(encounter.bearing(second)).aspect(),
-  ) {
+  for lamp in lights.visible(meeting.other, meeting.aspect()) {
     frame.append(" {lamp.color.letter}", theme.lamp_style(lamp.color))
   }
 }

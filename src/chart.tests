@@ -1,12 +1,13 @@
+import ./decisions { Decision }
 import ./lights { Color }
-import ./questions { Question, Second }
+import ./questions { Question }
 import ./reckoning { Leg, degrees, her_to_us, us_to_her }
 import ./samples { sample }
 import ./situations { Situation }
 
 fn drawn(round: Round, part: F64, size: (Int, Int) = (36, 16)) -> Text {
   var frame = Frame.new(size)
-  draw(edit frame, round, part, :letters)
+  draw(edit frame, Scene.holding_on(round), part, :letters)
   frame.text()
 }
 
@@ -82,8 +83,12 @@ data Cell { column: Int, row: Int, char: Char, style: Style }
 data Replay { top: Text, bottom: Text, cells: List<Cell> }
 
 fn Replay.of(round: Round, part: F64, marks: Marks = :dots) -> Replay {
+  Replay.showing(Scene.holding_on(round), part, marks)
+}
+
+fn Replay.showing(scene: Scene, part: F64, marks: Marks = :dots) -> Replay {
   var frame = Frame.new((100, 50)), cells = List<Cell>()
-  draw(edit frame, round, part, marks)
+  draw(edit frame, scene, part, marks)
   for row, runs in frame.runs() {
     var column = 0
     for run in runs {
@@ -276,4 +281,86 @@ test "the caption's lights follow her round as she passes" {
   aspect = her_to_us(encounter, replay.second()).off_the_bow(encounter.other)
   lamps = lights.visible(encounter.other, turn(0, direction(nearest(aspect * 10.0))))
   expect replay.bottom.cut_text("We see ").1 == lamps.map(lamp => lamp.color.letter).join(" ")
+}
+
+// The tests below are of the replay after an action.
+
+test "at any moment of a run, the smallest chart has everything, and a cross only for a collision" (
+  seed: u32,
+) {
+  set_time_limit(120s)
+  question = sample(each(Situation.all), seed)
+  decision = Decision.of(question) else return
+  for passage in decision.passages {
+    for part in [0.0, 0.3, 0.6, 0.9, 1.0] {
+      var frame = Frame.new((34, 15))
+      draw(edit frame, Scene.as_sailed(passage), part, :letters)
+      chart = frame.text().lines()[1..14].join("\n")
+      expect arrows.sum(arrow => chart.count(arrow)) + chart.count("•") == 2
+      expect chart.count("US") == 1 and chart.count("HER") == 1
+      expect chart.count("✕") == if passage.approach.miles <= 0.03 { 1 } else { 0 }
+      for color in Color.all {
+        expect chart.replace("HER", "").count(color.letter)
+          == min(question.encounter.other.knots, 1)
+      }
+    }
+  }
+}
+
+fn Replay.marker(self, track: Style) -> Cell {
+  @cells.first_where(cell => cell.style.reverse and cell.style.color == track.color)
+    else panic("there's no marker")
+}
+
+// How far a vessel has come by this second, if she goes on as `after` from 2:00.
+fn made_good(before: Vessel, after: Vessel, second: Int) -> Leg {
+  first = reckoning.sailed(before, min(second, 120))
+  rest = reckoning.sailed(after, max(second - 120, 0))
+  Leg { east: first.east + rest.east, north: first.north + rest.north }
+}
+
+test "each vessel ends where she sailed to, on her new heading, and the caption agrees" {
+  question = sample(each(Situation.all), each(0..3))
+  passage = (Decision.of(question) else return).passages[each(0..3)]
+  (before, after) = (question.encounter, passage.tracks)
+  scene = Scene.as_sailed(passage)
+  (start, end) = (Replay.showing(scene, 0.0), Replay.showing(scene, 1.0))
+  for (track, first, last) in [
+    (our_track, before.own, after.own),
+    (her_track, before.other, after.other),
+  ] {
+    (from, to) = (start.marker(track), end.marker(track))
+    expect if last.knots == 0 {
+      to.char == '•'
+    } else {
+      is_nearest_arrow(to.char, degrees(last.heading))
+    }
+
+    // In a collision, our marker makes room for hers.
+    if passage.is_collision() and track == our_track { continue }
+    expect lies_toward(from, to, made_good(first, last, end.second()).right_of(0.0))
+  }
+
+  to_us = her_to_us(reckoning.from_two_minutes(before, after.own, after.other), end.second() - 120)
+  lamps =
+    lights.visible(after.other, turn(0, direction(nearest(to_us.off_the_bow(after.other) * 10.0))))
+  letters = lamps.map(lamp => lamp.color.letter).join(" ")
+  expect end.second() == passage.last_second
+  expect end.bottom.ends_with("{to_us.miles().to_fixed(1)} miles  We see {letters}")
+}
+
+test "our track runs north until 2:00, and then on the new heading" {
+  scene = Scene.as_sailed(samples.asked(samples.from_starboard()).passages[2])
+  [start, bend] = [0.0, 120.0].map(
+    second => Replay.showing(scene, second / scene.duration).marker(our_track)
+  ) else panic("there are two")
+  dots = Replay.showing(scene, each(0.0, 0.5, 1.0)).cells.filter(cell => cell.style == our_track)
+  expect dots.any(cell => cell.row > bend.row) and dots.any(cell => cell.column > bend.column + 9)
+  for cell in dots {
+    expect if cell.row > bend.row {
+      lies_toward(start, cell, 0.0)
+    } else {
+      lies_toward(bend, cell, 60.0)
+    }
+  }
 }

@@ -2,8 +2,8 @@
 import extra/term_ui as ui
 import extra/tui { Run }
 import ./app { App }
-import ./chart
-import ./controls { is_pressed }
+import ./chart { Scene }
+import ./controls { is_pressed, line, offer }
 import ./decisions { Decision }
 import ./explanations
 import ./passages { Passage }
@@ -17,23 +17,40 @@ const replay_beats = 50
 
 pub fn show(edit app: App, grade: Grade) {
   ui.row(height: :fill, gap: 1, padding: (1, 0), () => {
-    ui.panel("If both hold on", width: :percent(48), border_style: theme.muted, () => {
-      part = F64(app.replay_beat) / F64(replay_beats)
-      ui.canvas((edit frame) => chart.draw(edit frame, app.round, part, app.marks()))
-    })
-
-    ui.scroll("explanation", () => {
-      if app.round.decision is some(decision) and app.passage() is some(mine) {
-        explanation_with_action(app.round, grade, decision, mine)
-      } else {
-        explanation(app.round, grade)
-      }
-    })
+    if app.round.decision is some(decision) and app.passage() is some(mine) {
+      replay_action(app, decision, mine)
+      ui.scroll("explanation", () => explanation_with_action(app, grade, decision, mine))
+    } else {
+      replay(app, "If both hold on", Scene.holding_on(app.round))
+      ui.scroll("explanation", () => explanation(app.round, grade))
+    }
   })
 
   if app.replay_beat < replay_beats and ui.every("replay", beat) { app.replay_beat += 1 }
   if is_pressed('r') { app.replay_beat = 0 }
+  if grade.outcome.is_action_right == false and is_pressed('a') {
+    app.shows_right_action = not app.shows_right_action
+    app.replay_beat = 0
+  }
+
   if ui.is_pressed(:enter) { app.next_round() }
+}
+
+fn replay(app: App, title: Str, scene: Scene) {
+  ui.panel(title, width: :percent(48), border_style: theme.muted, () => {
+    part = F64(app.replay_beat) / F64(replay_beats)
+    ui.canvas((edit frame) => chart.draw(edit frame, scene, part, app.marks()))
+  })
+}
+
+fn replay_action(app: App, decision: Decision, mine: Passage) {
+  if not app.shows_right_action {
+    return replay(app, "Your action: {mine.action.title}", Scene.as_sailed(mine))
+  }
+
+  right = decision.passages.last_where(passage => decision.is_right(passage.action))
+    else panic("a right action is always on offer")
+  replay(app, "Right action: {right.action.title}", Scene.as_sailed(right))
 }
 
 fn explanation(round: Round, grade: Grade) {
@@ -46,7 +63,8 @@ fn explanation(round: Round, grade: Grade) {
 }
 
 // The marks come first, so that all three show on the smallest screen.
-fn explanation_with_action(round: Round, grade: Grade, decision: Decision, mine: Passage) {
+fn explanation_with_action(app: App, grade: Grade, decision: Decision, mine: Passage) {
+  round = app.round
   identity_mark(round.question, grade)
   verdict_mark(round.question, grade)
   mark(
@@ -56,6 +74,15 @@ fn explanation_with_action(round: Round, grade: Grade, decision: Decision, mine:
   )
   paragraph(explanations.reason_to_act(decision))
   paragraph(explanations.outcome(decision, mine))
+  if grade.outcome.is_action_right == false {
+    line(
+      offer(
+        "A",
+        if app.shows_right_action { "replay your action" } else { "replay a right action" },
+      )
+    )
+  }
+
   ui.label("")
   paragraph(explanations.her_lights(round.question))
   ui.label("")

@@ -139,4 +139,40 @@ test "all three marks show on the smallest screen, even with wrong answers and a
   text = beside_replay(bridge.press("nwwb4{[left, up, right][choice]}").replace("┃", " "))
   expect text.count("✓ Right.") + text.count("✗ Wrong.") == 3
   expect text.contains(explanations.outcome(decision, decision.passages[choice]))
+  expect text.contains("A replay") != decision.is_right(decision.passages[choice].action)
+}
+
+test "after a wrong action, A switches the replay to a right one and back, and changes no mark" {
+  var bridge = Bridge.asking(samples.from_ahead())
+  mine = bridge.press("pwwb3{left}")
+  saved = bridge.app.saved
+  expect mine.contains("Your action: turn to port") and mine.contains("✕")
+
+  bridge.wait(10)
+  other = bridge.press("a")
+  expect other.contains("Right action: turn to starboard") and not other.contains("✕")
+  expect beside_replay(other).replace("replay your", "replay a right") == beside_replay(mine)
+  expect bridge.press("A") == mine and bridge.app.saved == saved
+}
+
+test "A does nothing after a right action, and doesn't carry over to the next round" {
+  var bridge = Bridge.asking(samples.from_starboard())
+  _ = bridge.press("pwwb1{left}a\r")
+  bridge.app.round = Round.new(samples.from_starboard())
+  mine = bridge.press("pwwb1{right}")
+  expect mine.contains("Your action: turn to starboard") and not mine.contains("✕")
+  expect bridge.press("a") == mine
+}
+
+test "the review is the same whether I answer at 2:00 or at 4:00" {
+  key = each(left, up, right)
+  var early = Bridge.asking(samples.from_starboard())
+  var late = Bridge.asking(samples.from_starboard())
+  _ = early.press("pwwb1{key}")
+  _ = late.press("pwwwwb1{key}")
+  for _ in 0..15 {
+    expect early.press("") == late.press("")
+    early.wait(10)
+    late.wait(10)
+  }
 }
