@@ -19,6 +19,8 @@ pub type App {
   pub readonly pending_verdict: Verdict? = none,
   // The round's grade, once it has one.
   pub readonly grade: Grade? = none,
+  // How many beats of the run have been shown, for as long as it's being watched.
+  pub run_beat: Size? = none,
   // How many beats of the replay have been shown.
   pub replay_beat: Size = 0,
   // Whether the replay shows a right action in place of the trainee's wrong one.
@@ -125,6 +127,7 @@ pub fn App.take_action(edit self, action: Action) {
 
   verdict = @pending_verdict else return
   @count(@round.grade_with_action(verdict, action) else return)
+  @run_beat = 0
 }
 
 // If the trainee quits at the question of what to do, the round counts on the two answers given.
@@ -158,9 +161,10 @@ pub fn App.passage(self) -> Passage? { (try @round.decision).passage(try @grade?
 pub fn App.next_round(edit self) {
   // Nothing carries over from the last vessel.
   claim @grade is none and @round.identification is none and @round.bearings == [0]
-  claim @pending_verdict is none
+  claim @pending_verdict is none and @run_beat is none
 
   @round = Round.new(@saved.progress.next_question(edit @rng))
   @pending_verdict = none
   @grade = none
+  @run_beat = none
 }

@@ -37,12 +37,13 @@ pub fn Bridge.press(edit self, keys: Str) -> Text {
   @render().text()
 }
 
-// Presses these keys, and then takes a right action if one is asked for. Returns the review.
+// Presses these keys, and then takes a right action if one is asked for, and skips its run. Returns
+// the review.
 pub fn Bridge.answer(edit self, keys: Str) -> Text {
   screen = @press(keys)
   decision = @app.round.decision else return screen
   index = decision.passages.find_where(passage => decision.is_right(passage.action))
-  @press([left, up, right][index else panic("one is right")])
+  @press([left, up, right][index else panic("one is right")] + "\r")
 }
 
 pub fn Bridge.wait(edit self, tenths: Int) {

@@ -2,6 +2,8 @@
 import extra/tui { Color, Frame, Style }
 import ./compass { Direction, direction, turn }
 import ./lights { Lamp }
+import ./motion { action_second }
+import ./passages { Passage }
 import ./plots { Plot, Point, nearest }
 import ./rounds { Round }
 import ./rules { Meeting }
@@ -17,6 +19,9 @@ const deck_labels = [
   "BOW", "STARBOARD BOW", "STARBOARD BEAM", "STARBOARD QUARTER",
   "STERN", "PORT QUARTER", "PORT BEAM", "PORT BOW",
 ]
+
+// What there is to see at one second. `first` is how things stood when this view began.
+data Sight { first: Meeting, now: Meeting, second: Int, miles: F64, lamps: List<Lamp> }
 
 // `horizon` is the first row of the sea.
 data Camera { facing: Direction, columns: Int, rows: Int, horizon: Int }
@@ -38,25 +43,49 @@ table mounting(lamp: Lamp) -> Mounting {
 }
 
 pub fn draw(edit frame: Frame, round: Round, marks: Marks) {
+  (question, second) = (round.question, round.second)
+  sight = Sight {
+    first: question.meeting(0),
+    now: question.meeting(second),
+    second,
+    miles: question.encounter.range(second),
+    lamps: question.lamps(second),
+  }
+
+  draw_sight(edit frame, sight, marks)
+}
+
+pub fn draw_run(edit frame: Frame, passage: Passage, second: Int, marks: Marks) {
+  sight = Sight {
+    first: passage.tracks.meeting(action_second),
+    now: passage.tracks.meeting(second),
+    second,
+    miles: passage.tracks.range(second),
+    lamps: passage.lamps(second),
+  }
+
+  draw_sight(edit frame, sight, marks)
+}
+
+fn draw_sight(edit frame: Frame, sight: Sight, marks: Marks) {
   camera = Camera {
-    facing: facing(round),
+    facing: facing(sight),
     columns: frame.columns,
     rows: frame.rows,
     horizon: frame.rows * 5 / 8,
   }
 
-  draw_sky_and_sea(edit frame, camera, round)
-  draw_compass(edit frame, camera, round.question.meeting(0).bearing)
-  draw_lights(edit frame, camera, round, marks)
-  draw_deck(edit frame, camera, round.question.encounter.own.heading)
+  draw_sky_and_sea(edit frame, camera, sight)
+  draw_compass(edit frame, camera, sight.first.bearing)
+  draw_lights(edit frame, camera, sight, marks)
+  draw_deck(edit frame, camera, sight.now.own.heading)
 }
 
 // The view starts between her and our bow, and only turns to keep her in sight.
-fn facing(round: Round) -> Direction {
-  first = round.question.meeting(0)
-  start = direction(first.bearing - first.relative_bearing().clamp(-250, 250))
-  bearing = round.question.meeting(round.second).bearing
-  direction(bearing + turn(bearing, start).clamp(-380, 380))
+fn facing(sight: Sight) -> Direction {
+  drift = turn(sight.first.bearing, sight.now.bearing)
+  off_center = sight.first.relative_bearing().clamp(-250, 250) + drift
+  direction(sight.now.bearing - off_center.clamp(-380, 380))
 }
 
 fn Camera.column(self, bearing: Direction) -> Int {
@@ -73,7 +102,7 @@ fn scatter(a: Int, b: Int) -> Int {
   Int((((mixed ^ (mixed >> 29)) *% 0xbf58476d1ce4e5b9) >> 40) % 1000)
 }
 
-fn draw_sky_and_sea(edit frame: Frame, camera: Camera, round: Round) {
+fn draw_sky_and_sea(edit frame: Frame, camera: Camera, sight: Sight) {
   blank = " ".repeat(frame.columns)
   water = Style { color: :rgb(36, 58, 98), background: sea }
   for row in 0..camera.rows {
@@ -81,17 +110,16 @@ fn draw_sky_and_sea(edit frame: Frame, camera: Camera, round: Round) {
   }
 
   // No star is drawn near her, where it might be taken for a light.
-  her_bearing = round.question.meeting(round.second).bearing
   for star in 0..camera.horizon * 9 {
     bearing = direction(scatter(star, 1) * 36 / 10)
-    if turn(her_bearing, bearing).abs() < 200 { continue }
+    if turn(sight.now.bearing, bearing).abs() < 200 { continue }
     row = 1 + scatter(star, 2) * (camera.horizon - 2) / 1000
     frame.put(camera.column(bearing), row, ".", theme.faint)
   }
 
   frame.put(0, camera.horizon, "‾".repeat(frame.columns), water)
   for row in camera.horizon + 1..camera.rows {
-    roll = round.second * (row - camera.horizon) / 24
+    roll = sight.second * (row - camera.horizon) / 24
     for column in 0..camera.columns {
       if scatter((column + roll) / 2, row) < 90 { frame.put(column, row, "~", water) }
     }
@@ -121,13 +149,11 @@ fn across(lamp: Lamp, meeting: Meeting) -> F64 {
 }
 
 // She's magnified, as if through binoculars, and her lights spread out as she comes nearer.
-fn draw_lights(edit frame: Frame, camera: Camera, round: Round, marks: Marks) {
-  question = round.question
-  meeting = question.meeting(round.second)
-  nearness = (0.6 + 0.7 / question.encounter.range(round.second)) * F64(camera.horizon) / 10.0
+fn draw_lights(edit frame: Frame, camera: Camera, sight: Sight, marks: Marks) {
+  (meeting, lamps) = (sight.now, sight.lamps)
+  nearness = (0.6 + 0.7 / sight.miles) * F64(camera.horizon) / 10.0
   width = min(nearness, F64(camera.columns) / 40.0).max_ignoring_nan(1.0)
   height = min(nearness, F64(camera.horizon - 3) / top_level).max_ignoring_nan(1.0)
-  lamps = question.lamps(round.second)
   offsets = lamps.map(lamp => nearest(across(lamp, meeting) * width))
 
   // The lights are centered on her bearing, or a lone sidelight would seem to drift as she grew.

@@ -1,3 +1,4 @@
+import ./decisions { Decision }
 import ./motion { Encounter, Vector }
 import ./questions { Question }
 import ./reckoning { degrees, us_to_her }
@@ -215,4 +216,38 @@ test "no star is near enough to be taken for one of her lights" {
       for column, char in row { expect char != '.' or (column - spot.column).abs() > 5 }
     }
   }
+}
+
+test "all through a run, exactly her visible lights are drawn, under her bearing" {
+  set_time_limit(120s)
+  question = sample(each(Situation.all), each(0..3))
+  passage = (Decision.of(question) else return).passages[each(0..3)]
+  rest = reckoning.from_two_minutes(question.encounter, passage.tracks.own, passage.tracks.other)
+  size = each((80, 12), wide)
+  for step in 0..=12 {
+    elapsed = (passage.last_second - 120) * step / 12
+    var frame = Frame.new(size)
+    draw_run(edit frame, passage, 120 + elapsed, :dots)
+    aspect = reckoning.her_to_us(rest, elapsed).off_the_bow(rest.other)
+    lamps = lights.visible(rest.other, turn(0, direction(nearest(aspect * 10.0))))
+    found = spots(frame)
+    expect found.map(spot => spot.color) == lamps.map(lamp => theme.lamp_color(lamp.color))
+    if size != wide { continue }
+
+    middle = F64(found.sum(spot => spot.column)) / F64(found.size)
+    expect us_to_her(rest, elapsed).points_at(compass_at(frame, middle), compass_tolerance)
+  }
+}
+
+test "in a run, our bow is under our new heading" {
+  var frame = Frame.new(wide)
+  draw_run(edit frame, samples.asked(samples.from_starboard()).passages[2], 120, :dots)
+  column = frame.text().lines()[wide.1 - 1].find_bytes("  BOW") else panic("the bow is in view")
+  expect reckoning.toward(60.0).points_at(compass_at(frame, F64(column + 3)), compass_tolerance)
+}
+
+test "the view doesn't jump to her other side as she draws right round us" {
+  first = samples.from_starboard().meeting(0)
+  now = Meeting { ..first, bearing: direction(450 + each(900, 1500, 1700)) }
+  expect turn(facing(Sight { first, now, second: 0, miles: 1.0, lamps: [] }), now.bearing) == 380
 }

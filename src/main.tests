@@ -63,7 +63,7 @@ fn saved_rounds() -> Int {
 test "answers and the choice of letters are kept for the next watch, however this one ends" {
   run_as_written()
   Stdin.after(1s, "\rcpwwb1{up}")
-  Stdin.after(2s, "\rpwwb1" + each("q", "\x03"))
+  Stdin.after(12s, "\rpwwb1" + each("q", "\x03"))
   _ = main()
   expect saved_rounds() == 2 and load(0).marks() is :letters
   expect load(0).saved == storage.load()
@@ -127,7 +127,7 @@ test "the watch goes on with a warning if there's no folder for progress" {
   run_as_written()
   _ = Env.vars.swap_remove("HOME")
   Stdin.after(1s, "\rpwwb1{up}")
-  Stdin.after(2s, "q")
+  Stdin.after(12s, "q")
   expect main() == 1 and Fs.files.is_empty() and Stdout.out.contains("North ↑")
 }
 
@@ -136,7 +136,7 @@ test "a damaged progress file is left alone, and the watch goes on" {
   damaged = each("shopping list", `{"progress":{},"from_a_later_version":1}`)
   write_progress(damaged)
   Stdin.after(1s, "\rpwwb1{up}")
-  Stdin.after(2s, "q")
+  Stdin.after(12s, "q")
   expect main() == 1 and Fs.files[progress_file] == damaged
   expect Stdout.out.contains("Can't read your progress") and Stdout.out.contains("North ↑")
 }

@@ -111,7 +111,7 @@ test "the third mark names the right action, says why, and says what came of min
   )
 
   var bridge = Bridge.asking(samples.from_starboard(), large)
-  expect beside_replay(bridge.press("p{each("ww", "wwww")}b1{key}")).contains(
+  expect beside_replay(bridge.press("p{each("ww", "wwww")}b1{key}\r")).contains(
     "We give way. {mark} Turn to starboard. We saw her red, so starboard is toward her stern. "
       + "With your action, {outcome}"
   )
@@ -119,14 +119,14 @@ test "the third mark names the right action, says why, and says what came of min
 
 test "a right action after a wrong verdict is marked right, and the round is a miss" {
   var bridge = Bridge.asking(samples.from_port(), large)
-  screen = bridge.press("pwwb1{up}")
+  screen = bridge.press("pwwb1{up}\r")
   expect beside_replay(screen).contains("→ She gives way. ✓ Right. Hold on.")
   expect screen.contains("0 of 1 right")
 }
 
 test "crossing ahead of a yacht isn't put under Rule 15" {
   var bridge = Bridge.asking(samples.yacht_from_port(), large)
-  text = beside_replay(bridge.press("swwb1{right}"))
+  text = beside_replay(bridge.press("swwb1{right}\r"))
   expect text.contains("We crossed ahead") and not text.contains("Rule 15")
 }
 
@@ -136,7 +136,7 @@ test "all three marks show on the smallest screen, even with wrong answers and a
   bridge.app.warning = "A warning takes a row."
   decision = bridge.app.round.decision else return
   choice = each(0..3)
-  text = beside_replay(bridge.press("nwwb4{[left, up, right][choice]}").replace("┃", " "))
+  text = beside_replay(bridge.press("nwwb4{[left, up, right][choice]}\r").replace("┃", " "))
   expect text.count("✓ Right.") + text.count("✗ Wrong.") == 3
   expect text.contains(explanations.outcome(decision, decision.passages[choice]))
   expect text.contains("A replay") != decision.is_right(decision.passages[choice].action)
@@ -144,7 +144,7 @@ test "all three marks show on the smallest screen, even with wrong answers and a
 
 test "after a wrong action, A switches the replay to a right one and back, and changes no mark" {
   var bridge = Bridge.asking(samples.from_ahead())
-  mine = bridge.press("pwwb3{left}")
+  mine = bridge.press("pwwb3{left}\r")
   saved = bridge.app.saved
   expect mine.contains("Your action: turn to port") and mine.contains("✕")
 
@@ -157,14 +157,14 @@ test "after a wrong action, A switches the replay to a right one and back, and c
 
 test "A does nothing after a right action, and doesn't carry over to the next round" {
   var bridge = Bridge.asking(samples.from_starboard())
-  _ = bridge.press("pwwb1{left}a\r")
+  _ = bridge.press("pwwb1{left}\ra\r")
   bridge.app.round = Round.new(samples.from_starboard())
-  mine = bridge.press("pwwb1{right}")
+  mine = bridge.press("pwwb1{right}\r")
   expect mine.contains("Your action: turn to starboard") and not mine.contains("✕")
   expect bridge.press("a") == mine
 }
 
-test "the review is the same whether I answer at 2:00 or at 4:00" {
+test "the run and the replay are the same whether I answer at 2:00 or at 4:00" {
   key = each(left, up, right)
   var early = Bridge.asking(samples.from_starboard())
   var late = Bridge.asking(samples.from_starboard())

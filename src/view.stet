@@ -42,7 +42,10 @@ fn page(edit app: App) -> List<Run> {
 }
 
 fn on_watch(edit app: App) -> List<Run> {
-  if app.grade is some(grade) {
+  if app.run_beat is some(beats) and app.passage() is some(passage) {
+    watch.show_run(edit app, passage, beats)
+    offer("Enter", "skip")
+  } else if app.grade is some(grade) {
     review.show(edit app, grade)
     offer("Enter", "next") + offer("R", "replay") + offer("↑↓", "scroll")
   } else if app.pending_verdict is not none and app.round.decision is some(decision) {

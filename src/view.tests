@@ -90,7 +90,7 @@ test "C turns the lights into letters, and back" {
 
 test "on every screen, a light's letter is in that light's color" {
   var bridge = Bridge { app: App.new(Saved {}, 1), session: ui.Session.new((80, 24)) }
-  _ = bridge.press(each("c", "c?", "c\r", "c\rpwwb1", "c\rpwwb1{up}"))
+  _ = bridge.press(each("c", "c?", "c\r", "c\rpwwb1"))
   colors = Color.all.map(color => theme.lamp_color(color))
   var seen = List<Color>()
   for run in bridge.render()
@@ -206,7 +206,7 @@ test "a trainee who reads only the smallest screen, with no color, gets every an
     verdict_key = key_offered(helm, "Verdict", verdict_label(trainee.decide(clues)))
     var screen = bridge.press("{identity_key}{verdict_key}")
     is_asked = screen.contains("What do you do?")
-    if is_asked { screen = bridge.press(action_key(screen)) }
+    if is_asked { screen = bridge.press(action_key(screen) + "\r") }
     expect screen.count("✓ Right.") == if is_asked { 3 } else { 2 }
     _ = bridge.press("\r")
   }

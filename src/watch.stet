@@ -7,14 +7,24 @@ import ./compass { three_figures }
 import ./controls { is_pressed, line, offer }
 import ./decisions { Decision }
 import ./helm
+import ./motion { Encounter, action_second }
+import ./passages { Passage }
 import ./questions { Identity, Second, last_second, settling_time }
 import ./rounds { Round }
 import ./rules { Verdict }
 import ./theme
 import ./words
 
-// Each beat is a second at sea.
+// Until the verdict, each beat is a second at sea.
 const beat = 100ms
+
+// A run moves for at most this many beats, and then rests on how it ended. That's well inside its
+// ten seconds, in case a slow terminal misses some.
+const max_run_beats = 80
+const resting_beats = 5
+
+// The seconds at sea in one beat of a run. They're round, so that the clock is easy to follow.
+const paces = [2, 5, 10, 15, 30]
 
 table IdentityKey | key: Char | title: Str          | identity: Identity {
   power           | 'p'       | "Power"             | :known(:power)
@@ -36,7 +46,7 @@ const action_keys: [(Key, Str); 3] = [(:left, "←"), (:up, "↑"), (:right, "�
 pub fn show(edit app: App) {
   ui.canvas((edit frame) => helm.draw(edit frame, app.round, app.marks()))
   ui.column(padding: (1, 0), () => {
-    own_vessel(app.round)
+    own_vessel(app.round.question.encounter)
     bearing_log(app.round)
     identity_choices(edit app.round)
     verdict_choices(edit app)
@@ -52,7 +62,7 @@ pub fn show(edit app: App) {
 pub fn ask_for_action(edit app: App, decision: Decision) {
   ui.canvas((edit frame) => helm.draw(edit frame, app.round, app.marks()))
   ui.column(padding: (1, 0), () => {
-    own_vessel(app.round)
+    own_vessel(app.round.question.encounter)
     bearing_log(app.round)
     true_verdict(decision.verdict, app.pending_verdict == decision.verdict)
     action_choices(edit app, decision)
@@ -60,10 +70,42 @@ pub fn ask_for_action(edit app: App, decision: Decision) {
   })
 }
 
+pub fn show_run(edit app: App, passage: Passage, beats: Size) {
+  seconds = passage.last_second - action_second
+  pace = run_pace(seconds)
+  second = action_second + min(beats * pace, seconds)
+  meeting = passage.tracks.meeting(second)
+  ui.canvas((edit frame) => helm.draw_run(edit frame, passage, second, app.marks()))
+  ui.column(padding: (1, 0), () => {
+    own_vessel(passage.tracks.after())
+    report(
+      "Bearing",
+      "{three_figures(meeting.bearing)}   {words.whereabouts(meeting.relative_bearing())}",
+    )
+    report("Range", "{passage.tracks.range(second).to_fixed(2)} miles")
+    report("Action", words.choice(passage))
+    has_collided = passage.is_collision() and second == passage.last_second
+    remark = if has_collided { "Collision!" } else { "Watch her lights." }
+    ui.label(words.minutes_and_seconds(second).pad_end(9) + remark, style: theme.strong)
+  })
+
+  if ui.every("run", beat) {
+    app.run_beat = if beats + 1 < seconds.ceil_div(pace) + resting_beats { beats + 1 } else { none }
+  }
+
+  if ui.is_pressed(:enter) { app.run_beat = none }
+}
+
+// Returns the slowest pace at which a run of this many seconds fits.
+fn run_pace(seconds: Int) -> Int {
+  paces.first_where(pace => seconds <= pace * max_run_beats) else panic("a run ends by 32:00")
+}
+
+fn report(title: Str, text: Str) { line(heading(title) + [Run { text }]) }
+
 fn heading(title: Str) -> List<Run> { [Run { text: title.pad_end(9), style: theme.muted }] }
 
-fn own_vessel(round: Round) {
-  encounter = round.question.encounter
+fn own_vessel(encounter: Encounter) {
   kind = Run { text: encounter.own.kind().title.upper_ascii(), style: theme.strong }
   line(heading("We are") + [kind, Run { text: ", {words.own_vessel(encounter)}" }])
 }

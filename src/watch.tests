@@ -1,5 +1,5 @@
 // What the helm screen says in words, against dead reckoning.
-import ./bridge { Bridge, after_heading }
+import ./bridge { Bridge, after_heading, left, right, up }
 import ./reckoning { us_to_her }
 import ./samples { sample }
 import ./situations { Situation }
@@ -114,4 +114,84 @@ test "the question holds the clock, and the answers before it can't be changed" 
   bridge.wait(20)
   expect bridge.press("swb1\r") == question and bridge.press("l\r?\r") == question
   expect bridge.app.round.identification?.answer == :known(:power)
+}
+
+// Her lights when the run's clock shows this time.
+fn lights_at(edit bridge: Bridge, time: Str) -> Text {
+  for _ in 0..100 {
+    screen = bridge.press("")
+    if screen.contains("\n {time} ") {
+      return screen.cut_text("‾").0.words().filter(word => word is "R" | "G" | "W").join(" ")
+    }
+
+    bridge.wait(1)
+  }
+
+  panic("the clock never showed {time}")
+}
+
+test "the run starts from 2:00 on our new heading, and her lights change as we pass astern" {
+  var bridge = Bridge.asking(samples.from_starboard())
+  expect bridge.press("cp{each("ww", "wwww")}b1{right}").contains("heading 060° at 8 kn")
+  expect lights_at(edit bridge, "2:00") == "W R"
+  expect after_heading(bridge.press(""), "Bearing") == "045°   15° on the port bow"
+  expect after_heading(bridge.press(""), "Range") == "1.22 miles"
+  expect lights_at(edit bridge, "6:20") == "W R" and lights_at(edit bridge, "6:30") == "W"
+}
+
+test "in a run that crosses ahead, both her sidelights show, and then her green" {
+  var bridge = Bridge.asking(samples.from_starboard())
+  _ = bridge.press("cpwwb1{left}")
+  expect lights_at(edit bridge, "15:00") == "W G R" and lights_at(edit bridge, "16:00") == "W G"
+}
+
+test "when she turns for us, her green light becomes red" {
+  var bridge = Bridge.asking(samples.from_port())
+  _ = bridge.press("cpwwb2")
+  expect lights_at(edit bridge, "2:00") == "W G"
+  _ = bridge.press(up)
+  expect lights_at(edit bridge, "2:00") == "W R"
+}
+
+test "under sail, the run says if we've stopped, gybed or ended on a run" {
+  (wind, key, expected) = each(
+    (90, right, "000° at 0 kn, wind from 090°, starboard tack"),
+    (150, left, "300° at 8 kn, wind from 150°, port tack"),
+    (120, left, "300° at 8 kn, wind from 120°, running"),
+  )
+
+  var bridge = Bridge.asking(samples.sailing_up_astern(wind))
+  expect after_heading(bridge.press("uwwb1{key}"), "We are") == "SAILING, heading {expected}"
+}
+
+test "a run is seen to its end, and gives way to the review within ten seconds" {
+  set_time_limit(120s)
+  var bridge = Bridge.asking(sample(each(Situation.all)))
+  choice = each(0..3)
+  passage = (bridge.app.round.decision else return).passages[choice]
+  var screen = bridge.press("pwwb1{[left, up, right][choice]}"), last = "", tenths = 0
+  while not screen.contains("Your action") {
+    bridge.session.advance(100ms)
+    last = replace(edit screen, bridge.press(""))
+    tenths += 1
+    expect tenths <= 100
+  }
+
+  remark = if passage.is_collision() { "Collision!" } else { "Watch her lights." }
+  expect after_heading(last, words.minutes_and_seconds(passage.last_second)) == remark
+}
+
+test "a run of any length has a pace that shows it in ten seconds" {
+  for seconds in 0..=1800 {
+    expect beat * (seconds.ceil_div(run_pace(seconds)) + resting_beats) <= 10s
+  }
+}
+
+test "the help holds the run, another action can't be taken, and Enter skips to the review" {
+  var bridge = Bridge.asking(samples.from_starboard())
+  start = bridge.press("pwwb1{left}")
+  _ = bridge.press("{right}?")
+  bridge.wait(20)
+  expect bridge.press("\r") == start
+  expect bridge.press("\r").contains("Your action: turn to port") and bridge.app.graded_count == 1
 }

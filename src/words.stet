@@ -11,8 +11,12 @@ pub fn own_vessel(encounter: Encounter) -> Text {
   own = encounter.own
   course = "heading {three_figures(own.heading)} at {own.knots} kn"
   wind = "wind from {three_figures(encounter.wind)}"
+  if own.kind() is not :sailing { return "{course}, {wind}" }
+
+  // A turn can end with the wind dead astern, which is on neither side.
+  if own.heading == compass.reciprocal(encounter.wind) { return "{course}, {wind}, running" }
   tack: Tack = rules.tack(own.heading, encounter.wind)
-  if own.kind() is :sailing { "{course}, {wind}, {tack} tack" } else { "{course}, {wind}" }
+  "{course}, {wind}, {tack} tack"
 }
 
 // Says where something lies from our bow.

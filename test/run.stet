@@ -47,6 +47,7 @@ fn main() {
     ("take another bearing", "wwb"),
     ("What's your verdict?", "4"),
     ("What do you do?", "\x1b[A"),
+    ("Watch her lights", "\r"),
     ("we collided", "q"),
   ])
 
