@@ -10,8 +10,8 @@ import ./vessels { Class }
 
 const briefing =
   "A vessel is closing, and all you can see is her lights. Say what she is, and take bearings"
-    + " to see if there's a risk of collision. Then say who gives way. A replay from overhead "
-    + "explains the answer, and what you miss comes back more often."
+    + " to see if there's a risk of collision. Then say who gives way, and choose what to do. A "
+    + "replay from overhead explains the answer, and what you miss comes back more often."
 
 const disclaimer =
   "This is a study aid for part of the international collision rules. It's no substitute for "
@@ -38,6 +38,17 @@ const steps = [
   "Rule 12  Sail meets sail: port tack gives way, or on one tack, the vessel",
   "         to windward. Work out her tack from her sidelight and the wind.",
   "         She can't be sailing within 45° of it.",
+]
+
+const advice = [
+  "She gives way   Hold on (Rule 17).",
+  "Both turn       Turn to starboard (Rule 14).",
+  "We give way     One sidelight: don't cross ahead. Stop, or turn toward her",
+  "                stern, which is to starboard for red and to port for green.",
+  "                Both sidelights: turn either way, and don't stop.",
+  "                No sidelight: turn either way, or stop.",
+  "← turns 60° to port, ↑ holds on, and → turns 60° to starboard, as from 2:00.",
+  "Under sail, Stop replaces a turn that would end less than 45° from the wind.",
 ]
 
 fn title(text: Str) { ui.label(text, style: theme.accent) }
@@ -75,6 +86,9 @@ pub fn help(marks: Marks) {
     ui.label("")
     title("Who gives way, in order")
     for step in steps { ui.text(step) }
+    ui.label("")
+    title("What to do")
+    for row in advice { ui.text(row) }
   }))
 }
 

@@ -35,7 +35,7 @@ test "the help gives each signal the lights that such a vessel really shows" {
 
 // Nothing can work this text out, so a change to its sense has to be made here too.
 test "the help gives the rules in the order and the sense that they're graded in" {
-  var bridge = Bridge.new(0, (80, 30))
+  var bridge = Bridge.new(0, (80, 40))
   help = bridge.press("?").words().list().join(" ")
   positions = [
     "steady is a change of 1° at most",
@@ -47,6 +47,23 @@ test "the help gives the rules in the order and the sense that they're graded in
     "from her sidelight and the wind. She can't be sailing within 45° of it",
   ].map(rule => help.find_bytes(rule) else panic("the help doesn't say: {rule}"))
   expect positions.is_sorted()
+}
+
+test "the help teaches the actions, which can be scrolled to on the smallest screen" {
+  var bridge = Bridge.new(0, (80, 20))
+  _ = bridge.press("?")
+  help = bridge.press("\x1b[B".repeat(20)).words().list().join(" ")
+  for lesson in [
+    "She gives way Hold on (Rule 17). Both turn Turn to starboard (Rule 14).",
+    "We give way One sidelight: don't cross ahead. Stop, or turn toward her",
+    "stern, which is to starboard for red and to port for green.",
+    "Both sidelights: turn either way, and don't stop.",
+    "No sidelight: turn either way, or stop.",
+    "← turns 60° to port, ↑ holds on, and → turns 60° to starboard",
+    "Stop replaces a turn that would end less than 45° from the wind",
+  ] {
+    expect help.replace(" ┃", "").replace(" │", "").contains(lesson)
+  }
 }
 
 test "the logbook files a misread vessel under her own lights" {
