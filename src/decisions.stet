@@ -23,6 +23,24 @@ pub type Decision {
 
 // Returns none if the round is to end at the verdict.
 pub fn Decision.of(question: Question) -> Decision? {
+  // It goes by the true verdict, and by sidelights that show whenever the trainee answers.
+  claim if result is some(decision) {
+    decision.verdict == question.ruling.verdict() and decision.verdict is not :no_risk
+  }
+
+  claim if result is some(decision) {
+    every second in 0..=240 { Sidelights.of(question.meeting(second)) == decision.seen }
+  }
+
+  // Each choice is one that's on offer, sailed from this encounter.
+  claim if result is some(decision) {
+    every index in 0..3 {
+      identical(decision.passages[index].tracks.before, question.encounter)
+        and decision.passages[index].action
+          == offered(question.encounter.own, question.encounter.wind)[index]
+    }
+  }
+
   encounter = question.encounter
   hers = try her_action(question)
   if not are_lights_steady(question) { return none }
@@ -73,6 +91,12 @@ fn her_way_clear(question: Question) -> Action? {
 
 // Her other lights only ever change with her sidelights.
 fn are_lights_steady(question: Question) -> Bool {
+  claim if result {
+    every second in 0..=240 {
+      Sidelights.of(question.meeting(second)) == Sidelights.of(question.meeting(0))
+    }
+  }
+
   first = Sidelights.of(question.meeting(0))
   for second in 0..last_second + 1 {
     if Sidelights.of(question.meeting(second)) != first { return false }

@@ -1,6 +1,7 @@
 // One vessel, from when her lights are first seen until the trainee's last answer.
 import ./actions { Action }
 import ./decisions { Decision }
+import ./passages
 import ./progress { Outcome }
 import ./questions { Identity, Question, Second, Sighting, last_second, settling_time }
 import ./rules { Verdict }
@@ -121,6 +122,15 @@ pub fn Round.grade_with_action(self, verdict: Verdict, action: Action) -> Grade?
     }
   } else {
     result is none
+  }
+
+  // An action that's marked right never brings us within a quarter of a mile of her.
+  claim if result?.outcome.is_action_right == true {
+    @decision is some(decision)
+      and decision.passage(action) is some(passage)
+      and passages.tracks_after(@question.encounter, action, passage.her_action)
+          .closest_approach().miles
+        >= 0.25
   }
 
   decision = try @decision
