@@ -59,12 +59,12 @@ None.
 
 ### The avoiding action
 - After my verdict, right or wrong, the helm gives the true one and asks "What do you do?", with the
-  clock held. I can turn 60° to port, hold on or turn 60° to starboard. Under sail, a turn that would
-  end less than 45° from the wind is replaced by "Stop". A turn may gybe or end on a run.
-- If she gives way, only holding on is right. If both turn, only starboard is. If we give way and see
-  one sidelight, it's right to stop or to turn toward her stern (starboard for red, port for green),
-  and the question adds "Don't cross ahead of her." With both sidelights, either turn is right. With
-  none, either turn or a stop is.
+  clock held. I can turn 60° to port, hold on or turn 60° to starboard. Under sail, a turn that
+  would end less than 45° from the wind is replaced by "Stop". A turn may gybe or end on a run.
+- If she gives way, only holding on is right. If both turn, only starboard is. If we give way and
+  see one sidelight, it's right to stop or to turn toward her stern (starboard for red, port for
+  green), and the question adds "Don't cross ahead of her." With both sidelights, either turn is
+  right. With none, either turn or a stop is.
 - Every action takes effect instantly at 2:00. A turn keeps the speed, and a stop keeps the heading.
 - If we give way, she holds on. Head-on, she turns 60° to starboard. If she gives way, she takes the
   first of starboard, port and stop that she'd be offered, is right by our lights at 2:00, and keeps
@@ -72,12 +72,14 @@ None.
 - The run is watched from the helm, from 2:00. It ends two minutes after the vessels are nearest, or
   sooner if she's 2 miles off. A collision ends it as they come within 0.03 miles. It takes ten
   seconds at most, and Enter skips it. Vessels that get no nearer after 2:00 are nearest at 2:00.
+- The run gives her bearing and range as they change. Its clock stops on the help and the logbook
+  too. If a turn leaves the wind dead astern, the helm says "running" in place of our tack.
 - No action is asked if there's no risk, if her lights change by 4:00, if she gives way and has no
-  such action, if no right action is offered or one would pass within a quarter of a mile, if we give
-  way and a wrong action's run neither crosses ahead of her nor comes that near, or if any choice
-  would have the vessels nearest after 30:00.
-- The action is asked in at least a quarter of the rounds of each situation with a risk. No encounter
-  is thrown out for having no action to ask.
+  such action, if no right action is offered or one would pass within a quarter of a mile, if we
+  give way and a wrong action's run neither crosses ahead of her nor comes that near, or if any
+  choice would have the vessels nearest after 30:00.
+- The action is asked in at least a quarter of the rounds of each situation with a risk. No
+  encounter is thrown out for having no action to ask.
 - After an action, the review has its three marks first, so that they show at 80 by 20. The third
   names the right actions on offer, says why, and says how near mine passed or that we collided. A
   wrong turn that crossed ahead as we gave way is put under Rule 15 between two power-driven
@@ -88,4 +90,5 @@ None.
 - A wrong action is a miss for its situation, and for no line under Lights. "Actions" counts those
   answered, and has no weight or star.
 - A round counts once its last answer is given. If I quit at the question, even by Ctrl-C or by
-  closing the terminal, it counts on the two answers given.
+  closing the terminal, it counts on the two answers given. If the program is killed outright there,
+  that round isn't counted.
