@@ -1,10 +1,13 @@
 # Notes
 
 ## Open questions about the spec
-None.
+- What should happen when my verdict comes so late that a right action would pass within a quarter
+  of a mile? It can't be marked right (rule 8 below), nor wrong, since taking my time isn't a miss.
+  For now no action is asked, and the round counts on its two answers. To ask anyway, and show the
+  close pass, rule 8 would have to be relaxed.
 
 ## What must always hold
-1. I see exactly the lights that she would show from where I am, no more and no fewer, also after
+1. I see exactly the lights that she would show from where I am, no more and no fewer, whenever
    either vessel turns.
 2. The verdict follows from what both vessels really are and how they really move.
 3. An overtaking vessel keeps clear, even under sail.
@@ -13,6 +16,7 @@ None.
 6. What I get wrong comes back more often, and nothing stops coming back.
 7. The logbook marks me only on lights that I was shown.
 8. An action that's marked right never brings us within a quarter of a mile of her.
+9. The run, the review and the replay all tell of the same action, at the same time.
 
 ## Other rules
 - A lone stern light can't be identified, since power and sail look the same from astern. The right
@@ -65,28 +69,32 @@ None.
   see one sidelight, it's right to stop or to turn toward her stern (starboard for red, port for
   green), and the question adds "Don't cross ahead of her." With both sidelights, either turn is
   right. With none, either turn or a stop is.
-- Every action takes effect instantly at 2:00. A turn keeps the speed, and a stop keeps the heading.
+- My action, and hers, take effect instantly at the second that my verdict held the clock at, from
+  2:00 to 4:00. A turn keeps the speed, and a stop keeps the heading.
 - If we give way, she holds on. Head-on, she turns 60° to starboard. If she gives way, she takes the
-  first of starboard, port and stop that she'd be offered, is right by our lights at 2:00, and keeps
+  first of starboard, port and stop that she'd be offered, is right by our lights then, and keeps
   her a quarter of a mile from us if we hold on.
-- The run is watched from the helm, from 2:00. It ends two minutes after the vessels are nearest, or
-  sooner if she's 2 miles off. A collision ends it as they come within 0.03 miles. It takes ten
-  seconds at most, and Enter skips it. Vessels that get no nearer after 2:00 are nearest at 2:00.
+- The run is watched from the helm, from my action. It ends two minutes after the vessels are
+  nearest, or sooner if she's 2 miles off. A collision ends it as they come within 0.03 miles. It
+  takes ten seconds at most, and Enter skips it. Vessels that get no nearer after my action are
+  nearest as I take it.
 - The run gives her bearing and range as they change. Its clock stops on the help and the logbook
   too. If a turn leaves the wind dead astern, the helm says "running" in place of our tack.
 - No action is asked if there's no risk, if her lights change by 4:00, if she gives way and has no
   such action, if no right action is offered or one would pass within a quarter of a mile, if we
   give way and a wrong action's run neither crosses ahead of her nor comes that near, or if any
-  choice would have the vessels nearest after 30:00.
-- The action is asked in at least a quarter of the rounds of each situation with a risk. No
-  encounter is thrown out for having no action to ask.
+  choice would have the vessels nearest after 30:00. That's judged for an action at 2:00 and for one
+  at the time of my verdict, and it has to be fair at both.
+- With the verdict at 2:00, the action is asked in at least a quarter of the rounds of each
+  situation with a risk. No encounter is thrown out for having no action to ask.
 - After an action, the review has its three marks first, so that they show at 80 by 20. The third
-  names the right actions on offer, says why, and says how near mine passed or that we collided. A
-  wrong turn that crossed ahead as we gave way is put under Rule 15 between two power-driven
-  vessels, and under Rule 8 otherwise. A vessel that's fishing doesn't count as power-driven.
-- That replay shows both tracks as sailed, the bearings at 0:00 and 2:00, and a cross only for a
-  collision. After a wrong action, A switches between mine and a right one, which is the one on →
-  if there are two.
+  names the right actions on offer, says why, and says when I acted and how near we passed or that
+  we collided. A wrong turn that crossed ahead as we gave way is put under Rule 15 between two
+  power-driven vessels, and under Rule 8 otherwise. A vessel that's fishing doesn't count as
+  power-driven.
+- That replay shows both tracks as sailed, the bearings at 0:00 and at my action, and a cross only
+  for a collision. After a wrong action, A switches between mine and a right one taken at the same
+  time, which is the one on → if there are two.
 - A wrong action is a miss for its situation, and for no line under Lights. "Actions" counts those
   answered, and has no weight or star.
 - A round counts once its last answer is given. If I quit at the question, even by Ctrl-C or by
