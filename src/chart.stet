@@ -2,10 +2,10 @@
 import extra/tui { Frame, Style }
 import ./compass { Direction, direction, three_figures, turn }
 import ./lights { Lamp }
-import ./motion { Tracks, Vector, action_second }
+import ./motion { Tracks, Vector }
 import ./passages { Passage }
 import ./plots { Plot, Point, nearest }
-import ./questions { Second }
+import ./questions { Second, settling_time }
 import ./rounds { Round }
 import ./theme { Marks }
 import ./vessels { Vessel }
@@ -57,7 +57,7 @@ pub fn Scene.holding_on(round: Round) -> Scene {
   share = if question.ruling is :no_risk { 1.3 } else { 0.5 }
   duration = max(question.approach.second * share, F64(round.last_bearing()))
   Scene {
-    tracks: passages.tracks_after(question.encounter, :hold_on, :hold_on),
+    tracks: passages.tracks_after(question.encounter, settling_time, :hold_on, :hold_on),
     bearings: round.shown_bearings(),
     duration,
     end: max(duration, question.approach.second),
@@ -65,11 +65,11 @@ pub fn Scene.holding_on(round: Round) -> Scene {
   }
 }
 
-// Any bearing after 2:00 was taken on a course that may not have been sailed, so it's left out.
+// The second bearing is from the moment of the action, whether or not the trainee took one then.
 pub fn Scene.as_sailed(passage: Passage) -> Scene {
   Scene {
     tracks: passage.tracks,
-    bearings: [0, action_second],
+    bearings: [0, passage.tracks.action_second],
     duration: F64(passage.last_second),
     end: F64(passage.last_second),
     has_cross: passage.is_collision(),
@@ -80,7 +80,7 @@ pub fn Scene.as_sailed(passage: Passage) -> Scene {
 pub fn draw(edit frame: Frame, scene: Scene, part: F64, marks: Marks) {
   tracks = scene.tracks
   now = scene.duration * part
-  bend = min(F64(action_second), scene.end)
+  bend = min(F64(tracks.action_second), scene.end)
   seconds = [0.0, min(now, bend), now, max(now, bend), scene.end]
   ours = seconds.map(second => tracks.own_position(second))
   hers = seconds.map(second => tracks.other_position(second))

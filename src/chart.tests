@@ -341,7 +341,7 @@ test "each vessel ends where she sailed to, on her new heading, and the caption 
     expect lies_toward(from, to, made_good(first, last, end.second()).right_of(0.0))
   }
 
-  to_us = her_to_us(reckoning.from_two_minutes(before, after.own, after.other), end.second() - 120)
+  to_us = her_to_us(reckoning.from_second(before, 120, after.own, after.other), end.second() - 120)
   lamps =
     lights.visible(after.other, turn(0, direction(nearest(to_us.off_the_bow(after.other) * 10.0))))
   letters = lamps.map(lamp => lamp.color.letter).join(" ")

@@ -1,8 +1,7 @@
 // Decides whether it's fair to ask for an avoiding action, and what comes of each choice.
 import ./actions { Action, Sidelights, offered }
-import ./motion { action_second }
 import ./passages { Passage }
-import ./questions { Question, last_second }
+import ./questions { Question, last_second, settling_time }
 import ./rules { Verdict }
 
 // In miles.
@@ -47,7 +46,7 @@ pub fn Decision.of(question: Question) -> Decision? {
 
   var choices = List<Passage>()
   for action in offered(encounter.own, encounter.wind) {
-    choices.push(try Passage.of(encounter, action, hers))
+    choices.push(try Passage.of(encounter, settling_time, action, hers))
   }
 
   verdict = question.ruling.verdict()
@@ -80,11 +79,11 @@ fn her_action(question: Question) -> Action? {
 
 fn her_way_clear(question: Question) -> Action? {
   encounter = question.encounter
-  she_sees = Sidelights.of(question.meeting(action_second).from_her_helm())
+  she_sees = Sidelights.of(question.meeting(settling_time).from_her_helm())
   [Action.starboard, :port, :stop].first_where(action => {
     offered(encounter.other, encounter.wind).has(action)
       and actions.is_right(:we_give_way, she_sees, action)
-      and passages.tracks_after(encounter, :hold_on, action).closest_approach().miles
+      and passages.tracks_after(encounter, settling_time, :hold_on, action).closest_approach().miles
         >= safe_distance
   })
 }

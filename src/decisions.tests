@@ -53,7 +53,8 @@ test "overtaking under sail, either turn is right, and so is the stop that repla
 
 test "nothing is asked if the right turn would pass too near, or there's no risk" {
   question = samples.fast_on_the_beam()
-  expect Passage.of(question.encounter, :starboard, :hold_on)?.approach.miles.to_fixed(2) == "0.22"
+  expect Passage.of(question.encounter, 120, :starboard, :hold_on)?.approach.miles.to_fixed(2)
+    == "0.22"
   expect Decision.of(question) is none
   expect Decision.of(sample(:clear_of_power, each(0..5))) is none
 }
@@ -94,7 +95,9 @@ fn model_of_her(encounter: Encounter, verdict: Verdict) -> Vessel? {
   if verdict is :both_turn { return hers[2].vessel }
   for action in ways_to_keep_clear(encounter.own, us_to_her(encounter, 120)) {
     choice = hers.first_where(choice => choice.action == action) else continue
-    if reckoning.run(encounter, encounter.own, choice.vessel).miles >= 0.25 { return choice.vessel }
+    if reckoning.run(encounter, 120, encounter.own, choice.vessel).miles >= 0.25 {
+      return choice.vessel
+    }
   }
 
   none
@@ -115,10 +118,10 @@ fn model(question: Question) -> List<(Vessel, Vessel, Bool)>? {
   if not ours.any(choice => right.has(choice.action)) { return none }
   for choice in ours {
     // They're nearest after 30:00 if they'd still be closing then, whether or not they've collided.
-    rest = reckoning.from_two_minutes(encounter, choice.vessel, her)
+    rest = reckoning.from_second(encounter, 120, choice.vessel, her)
     if us_to_her(rest, 1681).miles() < us_to_her(rest, 1679).miles() - 1e-12 { return none }
 
-    run = reckoning.run(encounter, choice.vessel, her)
+    run = reckoning.run(encounter, 120, choice.vessel, her)
     if right.has(choice.action) {
       if run.miles < 0.25 { return none }
     } else if verdict is :we_give_way and run.miles >= 0.25 and not run.crosses_ahead {

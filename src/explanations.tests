@@ -216,7 +216,12 @@ test "we're said to have crossed ahead just when a wrong turn did, as we gave wa
     has_crossed = question.ruling is :we_give_way(_)
       and passage.tracks.own.heading != question.encounter.own.heading
       and not decision.is_right(passage.action)
-      and reckoning.run(question.encounter, passage.tracks.own, passage.tracks.other).crosses_ahead
+      and reckoning.run(
+        question.encounter,
+        120,
+        passage.tracks.own,
+        passage.tracks.other,
+      ).crosses_ahead
     expect text.contains("crossed ahead") == has_crossed
     expect text.contains("Rule 15") == (has_crossed and question.ruling == :we_give_way(:crossing))
     expect text.contains("She stopped")

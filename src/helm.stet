@@ -2,7 +2,6 @@
 import extra/tui { Color, Frame, Style }
 import ./compass { Direction, direction, turn }
 import ./lights { Lamp }
-import ./motion { action_second }
 import ./passages { Passage }
 import ./plots { Plot, Point, nearest }
 import ./rounds { Round }
@@ -57,7 +56,7 @@ pub fn draw(edit frame: Frame, round: Round, marks: Marks) {
 
 pub fn draw_run(edit frame: Frame, passage: Passage, second: Int, marks: Marks) {
   sight = Sight {
-    first: passage.tracks.meeting(action_second),
+    first: passage.tracks.meeting(passage.tracks.action_second),
     now: passage.tracks.meeting(second),
     second,
     miles: passage.tracks.range(second),

@@ -222,7 +222,7 @@ test "all through a run, exactly her visible lights are drawn, under her bearing
   set_time_limit(120s)
   question = sample(each(Situation.all), each(0..3))
   passage = (Decision.of(question) else return).passages[each(0..3)]
-  rest = reckoning.from_two_minutes(question.encounter, passage.tracks.own, passage.tracks.other)
+  rest = reckoning.from_second(question.encounter, 120, passage.tracks.own, passage.tracks.other)
   size = each((80, 12), wide)
   for step in 0..=12 {
     elapsed = (passage.last_second - 120) * step / 12

@@ -8,11 +8,11 @@ pub data Vector { east: F64, north: F64 }
 // Both hold their courses and speeds. We start at the origin, and she starts at `start`.
 pub data Encounter { own: Vessel, other: Vessel, wind: Direction, start: Vector }
 
-// Every action takes effect at this second, however long the trainee took to choose it.
-pub const action_second = 120
+// An action takes effect when the verdict was given, which is from 2:00 to 4:00.
+pub type ActionSecond = Int where 120 <= it <= 240
 
 // An encounter in which the vessels go on as `own` and `other` from `action_second`.
-pub data Tracks { before: Encounter, own: Vessel, other: Vessel }
+pub data Tracks { before: Encounter, action_second: ActionSecond, own: Vessel, other: Vessel }
 
 // When and how near the vessels pass. `second` is negative if that's already over.
 pub data Approach { second: F64, miles: F64 }
@@ -75,16 +75,16 @@ pub fn Encounter.closest_approach(self) -> Approach? {
 
 // The rest of the tracks as an encounter of its own, whose clock and origin start afresh.
 pub fn Tracks.after(self) -> Encounter {
-  Encounter { ..@before, own: @own, other: @other, start: @before.separation(F64(action_second)) }
+  Encounter { ..@before, own: @own, other: @other, start: @before.separation(F64(@action_second)) }
 }
 
 pub fn Tracks.own_position(self, second: F64) -> Vector {
-  held = min(second, F64(action_second))
+  held = min(second, F64(@action_second))
   @before.own_position(held).plus(velocity(@own).times((second - held) / 3600.0))
 }
 
 pub fn Tracks.other_position(self, second: F64) -> Vector {
-  held = min(second, F64(action_second))
+  held = min(second, F64(@action_second))
   @before.other_position(held).plus(velocity(@other).times((second - held) / 3600.0))
 }
 
@@ -96,7 +96,7 @@ pub fn Tracks.separation(self, second: Int) -> Vector {
 pub fn Tracks.range(self, second: Int) -> F64 { @separation(second).length() }
 
 pub fn Tracks.meeting(self, second: Int) -> Meeting {
-  encounter = if second < action_second { @before } else { @after() }
+  encounter = if second < @action_second { @before } else { @after() }
   encounter.meeting(@separation(second).direction())
 }
 
@@ -105,8 +105,8 @@ pub fn Tracks.closest_approach(self) -> Approach {
   match @after().closest_approach() {
     some(later) if later.second > 0.0 => Approach {
       ..later,
-      second: F64(action_second) + later.second,
+      second: F64(@action_second) + later.second,
     }
-    else => Approach { second: F64(action_second), miles: @range(action_second) }
+    else => Approach { second: F64(@action_second), miles: @range(@action_second) }
   }
 }

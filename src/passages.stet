@@ -2,7 +2,7 @@
 import ./actions { Action }
 import ./compass { direction, reciprocal, turn }
 import ./lights { Lamp }
-import ./motion { Approach, Encounter, Tracks, Vector, action_second }
+import ./motion { ActionSecond, Approach, Encounter, Tracks, Vector }
 import ./questions { max_collision_distance, max_range }
 
 // In seconds.
@@ -19,21 +19,37 @@ pub type Passage {
   claim @tracks.own == @action.taken_by(@tracks.before.own)
   claim @tracks.other == @her_action.taken_by(@tracks.before.other)
   claim identical(@approach, @tracks.closest_approach())
-  claim 120 <= @last_second <= 32 * 60
+  claim @tracks.action_second <= @last_second <= 32 * 60
 
-pub fn tracks_after(before: Encounter, action: Action, her_action: Action) -> Tracks {
-  Tracks { before, own: action.taken_by(before.own), other: her_action.taken_by(before.other) }
+pub fn tracks_after(
+  before: Encounter,
+  action_second: ActionSecond,
+  action: Action,
+  her_action: Action,
+) -> Tracks {
+  Tracks {
+    before,
+    action_second,
+    own: action.taken_by(before.own),
+    other: her_action.taken_by(before.other),
+  }
 }
 
 // Returns none if the vessels would be nearest after 30:00.
-pub fn Passage.of(encounter: Encounter, action: Action, her_action: Action) -> Passage? {
+pub fn Passage.of(
+  encounter: Encounter,
+  action_second: ActionSecond,
+  action: Action,
+  her_action: Action,
+) -> Passage? {
   claim if result is some(passage) {
     identical(passage.tracks.before, encounter)
+      and passage.tracks.action_second == action_second
       and passage.action == action
       and passage.her_action == her_action
   }
 
-  tracks = tracks_after(encounter, action, her_action)
+  tracks = tracks_after(encounter, action_second, action, her_action)
   approach = tracks.closest_approach()
   nearest_second = try approach.second.ceil().to_int(action_second, latest_approach)
 
@@ -55,7 +71,7 @@ pub fn Passage.is_collision(self) -> Bool { @approach.miles <= max_collision_dis
 pub fn Passage.crosses_ahead(self) -> Bool {
   her_bow = Vector.toward(@tracks.other.heading, 1.0)
   her_beam = Vector.toward(direction(@tracks.other.heading + 900), 1.0)
-  (first, last) = (@tracks.separation(action_second), @tracks.separation(@last_second))
+  (first, last) = (@tracks.separation(@tracks.action_second), @tracks.separation(@last_second))
   (abeam_at_first, abeam_at_last) = (first.dot(her_beam), last.dot(her_beam))
   if abeam_at_first * abeam_at_last >= 0.0 { return false }
 
@@ -65,7 +81,7 @@ pub fn Passage.crosses_ahead(self) -> Bool {
 }
 
 pub fn Passage.lamps(self, second: Int) -> List<Lamp> {
-  spec her = if second < 120 {
+  spec her = if second < @tracks.action_second {
     @tracks.before.other
   } else {
     @her_action.taken_by(@tracks.before.other)

@@ -189,7 +189,7 @@ test "the action is asked in a quarter of each situation with a risk, and a righ
     right = decision.passages.filter(passage => decision.is_right(passage.action))
     expect 0 < right.size < decision.passages.size
     for passage in right {
-      run = reckoning.run(question.encounter, passage.tracks.own, passage.tracks.other)
+      run = reckoning.run(question.encounter, 120, passage.tracks.own, passage.tracks.other)
       expect run.miles >= 0.25
       if decision.verdict is :we_give_way and decision.seen is :red | :green {
         expect not run.crosses_ahead

@@ -63,18 +63,18 @@ pub fn nearest_pass(encounter: Encounter) -> (F64, Int) {
   (ranges[second], second)
 }
 
-// The encounter from 2:00 on, if the vessels go on like this. Its clock starts again at 0.
-pub fn from_two_minutes(encounter: Encounter, own: Vessel, other: Vessel) -> Encounter {
-  to_her = us_to_her(encounter, 120)
+// The encounter from this second on, if the vessels go on like this. Its clock starts again at 0.
+pub fn from_second(encounter: Encounter, second: Int, own: Vessel, other: Vessel) -> Encounter {
+  to_her = us_to_her(encounter, second)
   Encounter { ..encounter, own, other, start: Vector { east: to_her.east, north: to_her.north } }
 }
 
 // How a run went. Its seconds count from 0:00.
 pub data Run { miles: F64, nearest_second: Int, last_second: Int, crosses_ahead: Bool }
 
-// Sails a run a second at a time, with the vessels going on like this from 2:00.
-pub fn run(encounter: Encounter, own: Vessel, other: Vessel) -> Run {
-  rest = from_two_minutes(encounter, own, other)
+// Sails a run a second at a time, with the vessels going on like this from `start`.
+pub fn run(encounter: Encounter, start: Int, own: Vessel, other: Vessel) -> Run {
+  rest = from_second(encounter, start, own, other)
   var step = 0, nearest_step = 0, miles = us_to_her(rest, 0).miles(), crosses_ahead = false
   var aspect = her_to_us(rest, 0).off_the_bow(other)
   while step < nearest_step + 120 and miles > 0.03 {
@@ -86,7 +86,7 @@ pub fn run(encounter: Encounter, own: Vessel, other: Vessel) -> Run {
     if earlier * aspect <= 0.0 and aspect.abs() < 90.0 { crosses_ahead = true }
   }
 
-  Run { miles, nearest_second: 120 + nearest_step, last_second: 120 + step, crosses_ahead }
+  Run { miles, nearest_second: start + nearest_step, last_second: start + step, crosses_ahead }
 }
 
 test "heading east, north is to port, and a north wind puts her on port tack" {

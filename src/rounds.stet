@@ -128,7 +128,7 @@ pub fn Round.grade_with_action(self, verdict: Verdict, action: Action) -> Grade?
   claim if result?.outcome.is_action_right == true {
     @decision is some(decision)
       and decision.passage(action) is some(passage)
-      and passages.tracks_after(@question.encounter, action, passage.her_action)
+      and passages.tracks_after(@question.encounter, 120, action, passage.her_action)
           .closest_approach().miles
         >= 0.25
   }

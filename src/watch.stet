@@ -7,7 +7,7 @@ import ./compass { three_figures }
 import ./controls { is_pressed, line, offer }
 import ./decisions { Decision }
 import ./helm
-import ./motion { Encounter, action_second }
+import ./motion { Encounter }
 import ./passages { Passage }
 import ./questions { Identity, Second, last_second, settling_time }
 import ./rounds { Round }
@@ -71,9 +71,9 @@ pub fn ask_for_action(edit app: App, decision: Decision) {
 }
 
 pub fn show_run(edit app: App, passage: Passage, beats: Size) {
-  seconds = passage.last_second - action_second
+  seconds = passage.last_second - passage.tracks.action_second
   pace = run_pace(seconds)
-  second = action_second + min(beats * pace, seconds)
+  second = passage.tracks.action_second + min(beats * pace, seconds)
   meeting = passage.tracks.meeting(second)
   ui.canvas((edit frame) => helm.draw_run(edit frame, passage, second, app.marks()))
   ui.column(padding: (1, 0), () => {
