@@ -290,7 +290,7 @@ test "at any moment of a run, the smallest chart has everything, and a cross onl
 ) {
   set_time_limit(120s)
   question = sample(each(Situation.all), seed)
-  decision = Decision.of(question) else return
+  decision = Decision.of(question, 120) else return
   for passage in decision.passages {
     for part in [0.0, 0.3, 0.6, 0.9, 1.0] {
       var frame = Frame.new((34, 15))
@@ -321,7 +321,7 @@ fn made_good(before: Vessel, after: Vessel, second: Int) -> Leg {
 
 test "each vessel ends where she sailed to, on her new heading, and the caption agrees" {
   question = sample(each(Situation.all), each(0..3))
-  passage = (Decision.of(question) else return).passages[each(0..3)]
+  passage = (Decision.of(question, 120) else return).passages[each(0..3)]
   (before, after) = (question.encounter, passage.tracks)
   scene = Scene.as_sailed(passage)
   (start, end) = (Replay.showing(scene, 0.0), Replay.showing(scene, 1.0))

@@ -1,5 +1,6 @@
 // Decides whether it's fair to ask for an avoiding action, and what comes of each choice.
 import ./actions { Action, Sidelights, offered }
+import ./motion { ActionSecond }
 import ./passages { Passage }
 import ./questions { Question, last_second, settling_time }
 import ./rules { Verdict }
@@ -20,33 +21,41 @@ pub type Decision {
   }
   claim @passages.any(passage => actions.is_right(@verdict, @seen, passage.action))
 
-// Returns none if the round is to end at the verdict.
-pub fn Decision.of(question: Question) -> Decision? {
+// `second` is when the verdict was given. Returns none if the round is to end there.
+pub fn Decision.of(question: Question, second: ActionSecond) -> Decision? {
   // It goes by the true verdict, and by sidelights that show whenever the trainee answers.
   claim if result is some(decision) {
     decision.verdict == question.ruling.verdict() and decision.verdict is not :no_risk
   }
 
   claim if result is some(decision) {
-    every second in 0..=240 { Sidelights.of(question.meeting(second)) == decision.seen }
+    every moment in 0..=240 { Sidelights.of(question.meeting(moment)) == decision.seen }
   }
 
-  // Each choice is one that's on offer, sailed from this encounter.
+  // Each choice is one that's on offer, sailed from this encounter and taken at this second.
   claim if result is some(decision) {
     every index in 0..3 {
       identical(decision.passages[index].tracks.before, question.encounter)
+        and decision.passages[index].tracks.action_second == second
         and decision.passages[index].action
           == offered(question.encounter.own, question.encounter.wind)[index]
     }
   }
 
-  encounter = question.encounter
-  hers = try her_action(question)
   if not are_lights_steady(question) { return none }
 
+  // Waiting can cost the trainee this question, but never earns them one.
+  if second != settling_time and weigh_choices(question, settling_time) is none { return none }
+  weigh_choices(question, second)
+}
+
+// Returns none unless every choice, taken at this second, can be marked fairly.
+fn weigh_choices(question: Question, second: ActionSecond) -> Decision? {
+  encounter = question.encounter
+  hers = try her_action(question, second)
   var choices = List<Passage>()
   for action in offered(encounter.own, encounter.wind) {
-    choices.push(try Passage.of(encounter, settling_time, action, hers))
+    choices.push(try Passage.of(encounter, second, action, hers))
   }
 
   verdict = question.ruling.verdict()
@@ -68,22 +77,22 @@ pub fn Decision.passage(self, action: Action) -> Passage? {
 }
 
 // Returns none if there's no risk, or she has no way to keep clear.
-fn her_action(question: Question) -> Action? {
+fn her_action(question: Question, second: ActionSecond) -> Action? {
   match question.ruling.verdict() {
     :we_give_way => :hold_on
     :both_turn => :starboard
-    :she_gives_way => her_way_clear(question)
+    :she_gives_way => her_way_clear(question, second)
     :no_risk => none
   }
 }
 
-fn her_way_clear(question: Question) -> Action? {
+fn her_way_clear(question: Question, second: ActionSecond) -> Action? {
   encounter = question.encounter
-  she_sees = Sidelights.of(question.meeting(settling_time).from_her_helm())
+  she_sees = Sidelights.of(question.meeting(second).from_her_helm())
   [Action.starboard, :port, :stop].first_where(action => {
     offered(encounter.other, encounter.wind).has(action)
       and actions.is_right(:we_give_way, she_sees, action)
-      and passages.tracks_after(encounter, settling_time, :hold_on, action).closest_approach().miles
+      and passages.tracks_after(encounter, second, :hold_on, action).closest_approach().miles
         >= safe_distance
   })
 }

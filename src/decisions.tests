@@ -5,8 +5,8 @@ import ./situations { Situation }
 import ./vessels { Vessel }
 
 // Each choice, its mark and what comes of it.
-fn outcomes(question: Question) -> List<Text> {
-  decision = asked(question)
+fn outcomes(question: Question, at: ActionSecond = 120) -> List<Text> {
+  decision = asked(question, at)
   decision.passages.map(passage => {
     mark = if decision.is_right(passage.action) { "right" } else { "wrong" }
     miles: Text = if passage.is_collision() {
@@ -19,7 +19,9 @@ fn outcomes(question: Question) -> List<Text> {
   })
 }
 
-fn her_heading(question: Question) -> Int { asked(question).passages[1].tracks.other.heading / 10 }
+fn her_heading(question: Question, at: ActionSecond = 120) -> Int {
+  asked(question, at).passages[1].tracks.other.heading / 10
+}
 
 test "with a red light to starboard, only starboard is right, though port passes as far off" {
   expect outcomes(samples.from_starboard())
@@ -55,15 +57,58 @@ test "nothing is asked if the right turn would pass too near, or there's no risk
   question = samples.fast_on_the_beam()
   expect Passage.of(question.encounter, 120, :starboard, :hold_on)?.approach.miles.to_fixed(2)
     == "0.22"
-  expect Decision.of(question) is none
-  expect Decision.of(sample(:clear_of_power, each(0..5))) is none
+  at: ActionSecond = each(120, 180, 240)
+  expect Decision.of(question, at) is none
+  expect Decision.of(sample(:clear_of_power, each(0..5)), at) is none
 }
 
 test "nothing is asked if a sidelight comes or goes while we watch" {
   changing = List
     .filled_by(600, seed => sample(:overtaken, seed))
     .filter(question => question.lamps(0) != question.lamps(240))
-  expect changing.size >= 3 and changing.all(question => Decision.of(question) is none)
+  expect changing.size >= 3
+  for at in [120, 240] {
+    expect changing.all(question => Decision.of(question, at) is none)
+  }
+}
+
+test "the same actions are right later on, and pass nearer" {
+  expect outcomes(samples.from_starboard(), 205)[2] == "starboard right 0.48"
+  expect outcomes(samples.from_starboard(), 240)
+    == ["port wrong 0.42", "hold_on wrong collides", "starboard right 0.42"]
+  expect outcomes(samples.from_ahead(), 180)
+    == ["port wrong collides", "hold_on wrong 0.50", "starboard right 0.87"]
+  expect outcomes(samples.from_port(), 240)
+    == ["port wrong collides", "hold_on right 0.42", "starboard wrong 0.73"]
+  expect her_heading(samples.from_ahead(), 180) == 240
+  expect her_heading(samples.from_port(), 240) == 150
+}
+
+test "overtaking under sail, a stop or a turn at 3:00 gets no nearer, and the run ends at 5:00" {
+  question = samples.sailing_up_astern(90)
+  expect outcomes(question, 180) == ["port right 0.70", "hold_on wrong collides", "stop right 0.70"]
+  passage = asked(question, 180).passages[each(0, 2)]
+  expect passage.approach.second == 180.0 and passage.last_second == 300
+}
+
+test "nothing is asked once it's too late for the right turn to keep a quarter of a mile off" {
+  question = samples.close_to_starboard()
+  expect outcomes(question, 219)[2] == "starboard right 0.25"
+  for at in 120..=240 { expect (Decision.of(question, at) is none) == (at > 219) }
+}
+
+test "waiting doesn't bring a question that there wasn't at 2:00" {
+  question = sample(:crossing_to_starboard, 11)
+  expect weigh_choices(question, 240) is not none
+  expect Decision.of(question, each(120, 240)) is none
+}
+
+test "she chooses from where the vessels are when we act, and may have no way clear by then" {
+  overtaken = sample(:overtaken, 38)
+  expect asked(overtaken).passages[1].her_action != asked(overtaken, 240).passages[1].her_action
+
+  crossing = sample(:crossing_to_port, 6)
+  expect Decision.of(crossing, 120) is not none and Decision.of(crossing, 240) is none
 }
 
 // A slow model, written from the owner's words with dead reckoning. Keep it apart from the code.
@@ -89,13 +134,13 @@ fn ways_to_keep_clear(seen: Vessel, from_her: Leg) -> List<Action> {
   if tenths < 0.0 { [:starboard, :stop] } else { [:port, :stop] }
 }
 
-fn model_of_her(encounter: Encounter, verdict: Verdict) -> Vessel? {
+fn model_of_her(encounter: Encounter, at: Int, verdict: Verdict) -> Vessel? {
   hers = choices(encounter.other, encounter)
   if verdict is :we_give_way { return encounter.other }
   if verdict is :both_turn { return hers[2].vessel }
-  for action in ways_to_keep_clear(encounter.own, us_to_her(encounter, 120)) {
+  for action in ways_to_keep_clear(encounter.own, us_to_her(encounter, at)) {
     choice = hers.first_where(choice => choice.action == action) else continue
-    if reckoning.run(encounter, 120, encounter.own, choice.vessel).miles >= 0.25 {
+    if reckoning.run(encounter, at, encounter.own, choice.vessel).miles >= 0.25 {
       return choice.vessel
     }
   }
@@ -104,10 +149,10 @@ fn model_of_her(encounter: Encounter, verdict: Verdict) -> Vessel? {
 }
 
 // For each choice, how both vessels go on and whether it's right. It's none if nothing is asked.
-fn model(question: Question) -> List<(Vessel, Vessel, Bool)>? {
+fn model(question: Question, at: Int) -> List<(Vessel, Vessel, Bool)>? {
   (encounter, verdict) = (question.encounter, question.ruling.verdict())
   if verdict is :no_risk or question.lamps(0) != question.lamps(240) { return none }
-  her = try model_of_her(encounter, verdict)
+  her = try model_of_her(encounter, at, verdict)
   right: List<Action> = match verdict {
     :she_gives_way => [:hold_on]
     :both_turn => [:starboard]
@@ -118,10 +163,12 @@ fn model(question: Question) -> List<(Vessel, Vessel, Bool)>? {
   if not ours.any(choice => right.has(choice.action)) { return none }
   for choice in ours {
     // They're nearest after 30:00 if they'd still be closing then, whether or not they've collided.
-    rest = reckoning.from_second(encounter, 120, choice.vessel, her)
-    if us_to_her(rest, 1681).miles() < us_to_her(rest, 1679).miles() - 1e-12 { return none }
+    rest = reckoning.from_second(encounter, at, choice.vessel, her)
+    if us_to_her(rest, 1801 - at).miles() < us_to_her(rest, 1799 - at).miles() - 1e-12 {
+      return none
+    }
 
-    run = reckoning.run(encounter, 120, choice.vessel, her)
+    run = reckoning.run(encounter, at, choice.vessel, her)
     if right.has(choice.action) {
       if run.miles < 0.25 { return none }
     } else if verdict is :we_give_way and run.miles >= 0.25 and not run.crosses_ahead {
@@ -134,10 +181,14 @@ fn model(question: Question) -> List<(Vessel, Vessel, Bool)>? {
 
 test "what's asked, what she does and what's right all agree with the model" {
   set_time_limit(120s)
-  question = sample(each(Situation.all), each(0..60))
-  found = Decision.of(question).map(decision => decision.passages.map(passage => {
-    (passage.tracks.own, passage.tracks.other, decision.is_right(passage.action))
-  }))
+  seed = each(0..60)
+  question = sample(each(Situation.all), seed)
+  is_ever_asked = model(question, 120) is not none
+  for at in [120, 121 + 2 * seed, 240] {
+    found = Decision.of(question, at).map(decision => decision.passages.map(passage => {
+      (passage.tracks.own, passage.tracks.other, decision.is_right(passage.action))
+    }))
 
-  expect found == model(question)
+    expect found == if is_ever_asked { model(question, at) } else { none }
+  }
 }

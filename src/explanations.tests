@@ -210,7 +210,7 @@ test "what came of an action is told, and Rule 15 is cited only between power-dr
 
 test "we're said to have crossed ahead just when a wrong turn did, as we gave way" {
   question = sample(each(Situation.all), each(0..12))
-  decision = Decision.of(question) else return
+  decision = Decision.of(question, 120) else return
   for passage in decision.passages {
     text = outcome(decision, passage)
     has_crossed = question.ruling is :we_give_way(_)

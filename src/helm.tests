@@ -221,7 +221,7 @@ test "no star is near enough to be taken for one of her lights" {
 test "all through a run, exactly her visible lights are drawn, under her bearing" {
   set_time_limit(120s)
   question = sample(each(Situation.all), each(0..3))
-  passage = (Decision.of(question) else return).passages[each(0..3)]
+  passage = (Decision.of(question, 120) else return).passages[each(0..3)]
   rest = reckoning.from_second(question.encounter, 120, passage.tracks.own, passage.tracks.other)
   size = each((80, 12), wide)
   for step in 0..=12 {

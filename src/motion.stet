@@ -17,6 +17,9 @@ pub data Tracks { before: Encounter, action_second: ActionSecond, own: Vessel, o
 // When and how near the vessels pass. `second` is negative if that's already over.
 pub data Approach { second: F64, miles: F64 }
 
+// In seconds. A turn can leave the range just steady, and rounding mustn't make that seem to close.
+const rounding_error = 1e-6
+
 pub fn Vector.toward(direction: Direction, length: F64) -> Vector {
   angle = (F64(direction) / 10.0).to_radians()
   Vector { east: length * angle.sin(), north: length * angle.cos() }
@@ -103,7 +106,7 @@ pub fn Tracks.meeting(self, second: Int) -> Meeting {
 // Vessels that get no nearer after the action are nearest as it's taken.
 pub fn Tracks.closest_approach(self) -> Approach {
   match @after().closest_approach() {
-    some(later) if later.second > 0.0 => Approach {
+    some(later) if later.second > rounding_error => Approach {
       ..later,
       second: F64(@action_second) + later.second,
     }

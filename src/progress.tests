@@ -184,7 +184,7 @@ test "the action is asked in a quarter of each situation with a risk, and a righ
   var rng = random.new(1), asked = 0
   for _ in 0..400 {
     question = Progress {}.question_about(situation, edit rng)
-    decision = Decision.of(question) else continue
+    decision = Decision.of(question, 120) else continue
     asked += 1
     right = decision.passages.filter(passage => decision.is_right(passage.action))
     expect 0 < right.size < decision.passages.size

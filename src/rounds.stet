@@ -22,7 +22,7 @@ pub type Round {
   pub readonly bearings: List<Second> = [0],
   pub readonly identification: Identification? = none,
 }
-  claim identical(@decision, Decision.of(@question))
+  claim identical(@decision, Decision.of(@question, 120))
   claim @bearings.size > 0 and @bearings[0] == 0
   claim every second in @bearings { second <= @bearings[@bearings.size - 1] <= @second }
 
@@ -34,7 +34,7 @@ pub data Grade {
 }
 
 pub fn Round.new(take question: Question) -> Round {
-  Round { decision: Decision.of(question), question }
+  Round { decision: Decision.of(question, settling_time), question }
 }
 
 // The clock stops while the vessels are still well apart, so nobody runs out of time.

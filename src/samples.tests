@@ -2,7 +2,7 @@
 import random
 import ./compass { direction }
 import ./decisions { Decision }
-import ./motion { Encounter, Vector }
+import ./motion { ActionSecond, Encounter, Vector }
 import ./questions { Question }
 import ./situations { Situation }
 import ./vessels { Class, Vessel }
@@ -12,7 +12,9 @@ pub fn sample(situation: Situation, seed: Int = 0) -> Question {
   situations.make_question(situation, edit rng)
 }
 
-pub fn asked(question: Question) -> Decision { Decision.of(question) else panic("it isn't asked") }
+pub fn asked(question: Question, at: ActionSecond = 120) -> Decision {
+  Decision.of(question, at) else panic("it isn't asked")
+}
 
 // The angles here are in whole degrees.
 pub fn vessel(heading: Int, knots: u8, class: Class = :motor_boat) -> Vessel {
@@ -34,3 +36,6 @@ pub fn fast_on_the_beam() -> Question { meet(vessel(0, 6), 90, 1.5, vessel(300, 
 pub fn sailing_up_astern(wind: Int) -> Question {
   meet(vessel(0, 8, :yacht), 0, 0.9, vessel(0, 4), wind)
 }
+
+// The right turn passes a quarter of a mile off at 3:39, and nearer after that.
+pub fn close_to_starboard() -> Question { meet(vessel(0, 8), 45, 1.19, vessel(270, 8)) }
