@@ -1,6 +1,7 @@
 import ./reckoning { degrees, her_to_us, us_to_her }
 import ./samples { asked, meet, sample, vessel }
 import ./situations { Situation }
+import ./motion
 
 table expected_words(situation: Situation) -> Str {
   :head_on                                => "starboard, and pass port to port (Rule 14)"
@@ -192,15 +193,19 @@ test "the right actions on offer are named, with the reason" {
 test "what came of an action is told, and Rule 15 is cited only between power-driven vessels" {
   crossed = "miles off. We crossed ahead of her, against"
   (question, choice, expected): (Question, Int, Text) = each(
-    (samples.from_starboard(), 0, "With your action, we passed 0.61 {crossed} Rule 15."),
-    (samples.from_starboard(), 1, "With your action, we collided."),
-    (samples.from_starboard(), 2, "With your action, we passed 0.61 miles off."),
-    (samples.from_ahead(), 1, "She turned to 240°. With your action, we passed 0.60 miles off."),
-    (samples.from_port(), 0, "She turned to 150°. With your action, we collided."),
+    (samples.from_starboard(), 0, "With your action at 2:00, we passed 0.61 {crossed} Rule 15."),
+    (samples.from_starboard(), 1, "With your action at 2:00, we collided."),
+    (samples.from_starboard(), 2, "With your action at 2:00, we passed 0.61 miles off."),
+    (
+      samples.from_ahead(),
+      1,
+      "She turned to 240°. With your action at 2:00, we passed 0.60 miles off.",
+    ),
+    (samples.from_port(), 0, "She turned to 150°. With your action at 2:00, we collided."),
     (
       samples.yacht_from_port(),
       2,
-      "With your action, we passed 0.51 {crossed} good seamanship (Rule 8).",
+      "With your action at 2:00, we passed 0.51 {crossed} good seamanship (Rule 8).",
     ),
   )
 
@@ -208,19 +213,23 @@ test "what came of an action is told, and Rule 15 is cited only between power-dr
   expect outcome(decision, decision.passages[choice]) == expected
 }
 
+test "the time of the action is told to the second" {
+  decision = asked(samples.from_starboard(), 205)
+  expect outcome(decision, decision.passages[2])
+    == "With your action at 3:25, we passed 0.48 miles off."
+}
+
 test "we're said to have crossed ahead just when a wrong turn did, as we gave way" {
   question = sample(each(Situation.all), each(0..12))
-  decision = Decision.of(question, 120) else return
+  at: motion.ActionSecond = each(120, 240)
+  decision = Decision.of(question, at) else return
   for passage in decision.passages {
     text = outcome(decision, passage)
     has_crossed = question.ruling is :we_give_way(_)
       and passage.tracks.own.heading != question.encounter.own.heading
       and not decision.is_right(passage.action)
       and reckoning.run(
-        question.encounter,
-        120,
-        passage.tracks.own,
-        passage.tracks.other,
+        question.encounter, at, passage.tracks.own, passage.tracks.other,
       ).crosses_ahead
     expect text.contains("crossed ahead") == has_crossed
     expect text.contains("Rule 15") == (has_crossed and question.ruling == :we_give_way(:crossing))

@@ -113,7 +113,7 @@ test "the third mark names the right action, says why, and says what came of min
   var bridge = Bridge.asking(samples.from_starboard(), large)
   expect beside_replay(bridge.press("p{each("ww", "wwww")}b1{key}\r")).contains(
     "We give way. {mark} Turn to starboard. We saw her red, so starboard is toward her stern. "
-      + "With your action, {outcome}"
+      + "With your action at 2:00, {outcome}"
   )
 }
 
