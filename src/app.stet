@@ -96,11 +96,12 @@ spec fn marks_only_what_was_shown(before: Progress, after: Progress, question: Q
 pub fn App.give_verdict(edit self, verdict: Verdict) {
   spec is_first = (old @grade) is none and (old @pending_verdict) is none
   claim if is_first and (old @round).grade(verdict) is some(given) {
-    if @round.decision is none {
-      has_counted(old self, self, given)
-    } else {
-      identical(self, App { ..old self, pending_verdict: verdict })
-    }
+    identical(@round, (old @round).after_verdict())
+      and if @round.decision is none {
+        has_counted(old self, self, given)
+      } else {
+        identical(self, App { ..old self, round: @round, pending_verdict: verdict })
+      }
   } else {
     identical(self, old self)
   }
@@ -110,6 +111,7 @@ pub fn App.give_verdict(edit self, verdict: Verdict) {
 
   if @grade is not none or @pending_verdict is not none { return }
   grade = @round.grade(verdict) else return
+  @round = @round.after_verdict()
   if @round.decision is none { @count(grade) } else { @pending_verdict = verdict }
 }
 

@@ -1,7 +1,7 @@
 import ./reckoning { degrees, her_to_us, us_to_her }
 import ./samples { asked, meet, sample, vessel }
 import ./situations { Situation }
-import ./motion
+import ./motion { ActionSecond }
 
 table expected_words(situation: Situation) -> Str {
   :head_on                                => "starboard, and pass port to port (Rule 14)"
@@ -221,7 +221,7 @@ test "the time of the action is told to the second" {
 
 test "we're said to have crossed ahead just when a wrong turn did, as we gave way" {
   question = sample(each(Situation.all), each(0..12))
-  at: motion.ActionSecond = each(120, 240)
+  at: ActionSecond = each(120, 240)
   decision = Decision.of(question, at) else return
   for passage in decision.passages {
     text = outcome(decision, passage)

@@ -6,6 +6,7 @@ import unix { FakeTerminal }
 import ./bridge { Bridge, up }
 import ./situations { Situation }
 import ./rounds
+import ./decisions
 
 const progress_file = "home/.local/state/night-watch/progress.json"
 
@@ -107,7 +108,7 @@ test "however I quit at the question, the round counts on the two answers given"
 }
 
 fn asks_about_a_motor_boat_to_starboard(round: rounds.Round) -> Bool {
-  round.decision is not none
+  decisions.Decision.of(round.question, 120) is not none
     and Situation.of(round.question) is :crossing_to_starboard
     and round.question.encounter.other.class is :motor_boat
 }

@@ -1,4 +1,5 @@
-import ./bridge { Bridge, left, right, up }
+import ./bridge { Bridge, after_heading, left, right, up }
+import ./motion { ActionSecond }
 import ./samples { sample }
 import ./situations { Situation }
 
@@ -104,16 +105,17 @@ test "the whole explanation can be scrolled to on the smallest screen" {
 }
 
 test "the third mark names the right action, says why, and says what came of mine" {
-  (key, mark, outcome) = each(
-    (right, "✓ Right.", "we passed 0.61 miles off. A masthead"),
+  (minutes, miles) = each((2, "0.61"), (4, "0.42"))
+  (key, mark, outcome): (Str, Str, Text) = each(
+    (right, "✓ Right.", "we passed {miles} miles off. A masthead"),
     (up, "✗ Wrong. You said: hold on. →", "we collided."),
-    (left, "✗ Wrong. You said: turn to port. →", "we passed 0.61 miles off. We crossed ahead"),
+    (left, "✗ Wrong. You said: turn to port. →", "we passed {miles} miles off. We crossed ahead"),
   )
 
   var bridge = Bridge.asking(samples.from_starboard(), large)
-  expect beside_replay(bridge.press("p{each("ww", "wwww")}b1{key}\r")).contains(
+  expect beside_replay(bridge.press("p{"w".repeat(minutes)}b1{key}\r")).contains(
     "We give way. {mark} Turn to starboard. We saw her red, so starboard is toward her stern. "
-      + "With your action at 2:00, {outcome}"
+      + "With your action at {minutes}:00, {outcome}"
   )
 }
 
@@ -134,9 +136,10 @@ test "all three marks show on the smallest screen, even with wrong answers and a
   set_time_limit(120s)
   var bridge = Bridge.asking(sample(each(Situation.all), each(0..12)), (80, 20))
   bridge.app.warning = "A warning takes a row."
+  _ = bridge.press("n{each("ww", "wwww")}b4")
   decision = bridge.app.round.decision else return
   choice = each(0..3)
-  text = beside_replay(bridge.press("nwwb4{[left, up, right][choice]}\r").replace("┃", " "))
+  text = beside_replay(bridge.press("{[left, up, right][choice]}\r").replace("┃", " "))
   expect text.count("✓ Right.") + text.count("✗ Wrong.") == 3
   expect text.contains(explanations.outcome(decision, decision.passages[choice]))
   expect text.contains("A replay") != decision.is_right(decision.passages[choice].action)
@@ -164,15 +167,51 @@ test "A does nothing after a right action, and doesn't carry over to the next ro
   expect bridge.press("a") == mine
 }
 
-test "the run and the replay are the same whether I answer at 2:00 or at 4:00" {
-  key = each(left, up, right)
-  var early = Bridge.asking(samples.from_starboard())
-  var late = Bridge.asking(samples.from_starboard())
-  _ = early.press("pwwb1{key}")
-  _ = late.press("pwwwwb1{key}")
-  for _ in 0..15 {
-    expect early.press("") == late.press("")
-    early.wait(10)
-    late.wait(10)
+test "taking my time isn't a miss" {
+  var bridge = Bridge.asking(samples.from_starboard())
+  expect bridge.press("pwwwwb1{right}\r").contains("1 of 1 right")
+  expect bridge.press("l").words().list().join(" ").contains("Actions 1/1")
+}
+
+test "the action dates from the verdict, and not from the last bearing or my choice" {
+  var bridge = Bridge.asking(samples.from_starboard(), large)
+  _ = bridge.press("pwwbw")
+  bridge.wait(25)
+  _ = bridge.press("1")
+  bridge.wait(10)
+  _ = bridge.press("w?")
+  bridge.wait(10)
+  expect after_heading(bridge.press("\r{right}"), "3:25") == "Watch her lights."
+  expect beside_replay(bridge.press("\r"))
+    .contains("With your action at 3:25, we passed 0.48 miles off.")
+}
+
+test "the run, the review and both replays tell of an action at the same time" (at: ActionSecond) {
+  var bridge = Bridge.asking(samples.from_port())
+  bridge.app.round.advance(at)
+  time = words.minutes_and_seconds(at)
+  expect after_heading(bridge.press("pb2{right}"), time) == "Watch her lights."
+  expect beside_replay(bridge.press("\r").replace("┃", " ")).contains("With your action at {time},")
+
+  // She turns as we act, and her green light becomes red.
+  _ = bridge.press(each("", "a"))
+  for beats in 0..=replay_beats {
+    bridge.app.replay_beat = beats
+    row = bridge.press("").lines().first_where(row => row.contains("We see"))
+      else panic("there's a caption")
+    [clock, _, "miles", "We", "see", "W", sidelight, ..] =
+      row.replace("│", " ").words().list() else panic("{row}")
+    expect sidelight == if clock < time { "G" } else { "R" }
+    if sidelight == "R" { return }
   }
+
+  panic("the replay never reached {time}")
+}
+
+test "a round that's too late for a safe action counts on its two answers" {
+  var bridge = Bridge.asking(samples.close_to_starboard())
+  screen = bridge.press("pwwwwb1")
+  expect screen.contains("If both hold on") and screen.count("✓ Right.") == 2
+  expect screen.contains("1 of 1 right")
+  expect bridge.press("{right}l").words().list().join(" ").contains("Actions -")
 }

@@ -14,15 +14,16 @@ pub type Step = identify | wait | take_bearing | give_verdict
 
 pub type Round {
   pub readonly question: Question,
-  // The choice of action that follows the verdict, if there's one to ask for.
-  pub readonly decision: Decision?,
+  // The choice of action, once a verdict has led to one. The clock is held from then on.
+  pub readonly decision: Decision? = none,
   pub readonly second: Second = 0,
   // When each bearing was taken. The lookout takes the first, so there's always one to compare
   // with.
   pub readonly bearings: List<Second> = [0],
   pub readonly identification: Identification? = none,
 }
-  claim identical(@decision, Decision.of(@question, 120))
+  claim @decision is none
+    or (@second >= 120 and identical(@decision, Decision.of(@question, @second)))
   claim @bearings.size > 0 and @bearings[0] == 0
   claim every second in @bearings { second <= @bearings[@bearings.size - 1] <= @second }
 
@@ -33,12 +34,12 @@ pub data Grade {
   outcome: Outcome,
 }
 
-pub fn Round.new(take question: Question) -> Round {
-  Round { decision: Decision.of(question, settling_time), question }
-}
+pub fn Round.new(take question: Question) -> Round { Round { question } }
 
 // The clock stops while the vessels are still well apart, so nobody runs out of time.
-pub fn Round.advance(edit self, seconds: Second) { @second = min(@second + seconds, last_second) }
+pub fn Round.advance(edit self, seconds: Second) {
+  if @decision is none { @second = min(@second + seconds, last_second) }
+}
 
 pub fn Round.take_bearing(edit self) {
   if @last_bearing() != @second { @bearings.push(@second) }
@@ -109,6 +110,13 @@ pub fn Round.grade(self, verdict: Verdict) -> Grade? {
   Grade { identification, verdict, outcome }
 }
 
+// The round once its verdict is given, with any choice of action as it is at the time on the clock.
+pub fn Round.after_verdict(take self) -> Round {
+  require @second >= settling_time
+
+  Round { ..self, decision: Decision.of(@question, @second) }
+}
+
 // Grades all three answers. Returns none if it's too soon, or this action isn't on offer.
 pub fn Round.grade_with_action(self, verdict: Verdict, action: Action) -> Grade? {
   // The action is marked by the true verdict, and changes neither of the other marks.
@@ -124,11 +132,12 @@ pub fn Round.grade_with_action(self, verdict: Verdict, action: Action) -> Grade?
     result is none
   }
 
-  // An action that's marked right never brings us within a quarter of a mile of her.
+  // An action that's marked right, taken at the time on the clock, never brings us within a quarter
+  // of a mile of her.
   claim if result?.outcome.is_action_right == true {
     @decision is some(decision)
       and decision.passage(action) is some(passage)
-      and passages.tracks_after(@question.encounter, 120, action, passage.her_action)
+      and passages.tracks_after(@question.encounter, @second, action, passage.her_action)
           .closest_approach().miles
         >= 0.25
   }

@@ -59,3 +59,13 @@ test "the last identification counts, and is judged by the lights that showed wh
   round.identify(:known(:sailing))
   expect round.grade(:no_risk)?.outcome.is_identity_right == false
 }
+
+test "the choice of action is for the time on the clock, which then stays there" {
+  var round = ready_round(:known(:power))
+  round.advance(85)
+  round = round.after_verdict()
+  round.advance(1)
+  decision = round.decision else panic("it's asked")
+  expect round.second == 205
+  expect decision.passages.all(passage => passage.tracks.action_second == 205)
+}

@@ -132,11 +132,21 @@ fn lights_at(edit bridge: Bridge, time: Str) -> Text {
 
 test "the run starts from 2:00 on our new heading, and her lights change as we pass astern" {
   var bridge = Bridge.asking(samples.from_starboard())
-  expect bridge.press("cp{each("ww", "wwww")}b1{right}").contains("heading 060° at 8 kn")
+  expect bridge.press("cpwwb1{right}").contains("heading 060° at 8 kn")
   expect lights_at(edit bridge, "2:00") == "W R"
   expect after_heading(bridge.press(""), "Bearing") == "045°   15° on the port bow"
   expect after_heading(bridge.press(""), "Range") == "1.22 miles"
   expect lights_at(edit bridge, "6:20") == "W R" and lights_at(edit bridge, "6:30") == "W"
+}
+
+test "after a verdict at 4:00, the run starts from there, and she's nearer" {
+  var bridge = Bridge.asking(samples.from_starboard())
+  start = bridge.press("cpwwwwb1{right}")
+  expect start.contains("heading 060° at 8 kn")
+    and after_heading(start, "4:00") == "Watch her lights."
+  expect after_heading(start, "Bearing") == "045°   15° on the port bow"
+  expect after_heading(start, "Range") == "0.85 miles"
+  expect lights_at(edit bridge, "7:00") == "W R" and lights_at(edit bridge, "7:10") == "W"
 }
 
 test "in a run that crosses ahead, both her sidelights show, and then her green" {
@@ -147,10 +157,11 @@ test "in a run that crosses ahead, both her sidelights show, and then her green"
 
 test "when she turns for us, her green light becomes red" {
   var bridge = Bridge.asking(samples.from_port())
-  _ = bridge.press("cpwwb2")
-  expect lights_at(edit bridge, "2:00") == "W G"
+  minutes = each(2, 3, 4)
+  _ = bridge.press("cp{"w".repeat(minutes)}b2")
+  expect lights_at(edit bridge, "{minutes}:00") == "W G"
   _ = bridge.press(up)
-  expect lights_at(edit bridge, "2:00") == "W R"
+  expect lights_at(edit bridge, "{minutes}:00") == "W R"
 }
 
 test "under sail, the run says if we've stopped, gybed or ended on a run" {
@@ -167,9 +178,10 @@ test "under sail, the run says if we've stopped, gybed or ended on a run" {
 test "a run is seen to its end, and gives way to the review within ten seconds" {
   set_time_limit(120s)
   var bridge = Bridge.asking(sample(each(Situation.all)))
+  _ = bridge.press("p{each("ww", "wwww")}b1")
   choice = each(0..3)
   passage = (bridge.app.round.decision else return).passages[choice]
-  var screen = bridge.press("pwwb1{[left, up, right][choice]}"), last = "", tenths = 0
+  var screen = bridge.press([left, up, right][choice]), last = "", tenths = 0
   while not screen.contains("Your action") {
     bridge.session.advance(100ms)
     last = replace(edit screen, bridge.press(""))
