@@ -1,5 +1,6 @@
 import ./decisions { Decision }
 import ./lights { Color }
+import ./motion { ActionSecond }
 import ./questions { Question }
 import ./reckoning { Leg, degrees, her_to_us, us_to_her }
 import ./samples { sample }
@@ -287,10 +288,11 @@ test "the caption's lights follow her round as she passes" {
 
 test "at any moment of a run, the smallest chart has everything, and a cross only for a collision" (
   seed: u32,
+  at: ActionSecond,
 ) {
   set_time_limit(120s)
   question = sample(each(Situation.all), seed)
-  decision = Decision.of(question, 120) else return
+  decision = Decision.of(question, at) else return
   for passage in decision.passages {
     for part in [0.0, 0.3, 0.6, 0.9, 1.0] {
       var frame = Frame.new((34, 15))
@@ -312,16 +314,17 @@ fn Replay.marker(self, track: Style) -> Cell {
     else panic("there's no marker")
 }
 
-// How far a vessel has come by this second, if she goes on as `after` from 2:00.
-fn made_good(before: Vessel, after: Vessel, second: Int) -> Leg {
-  first = reckoning.sailed(before, min(second, 120))
-  rest = reckoning.sailed(after, max(second - 120, 0))
+// How far a vessel has come by this second, if she goes on as `after` from `at`.
+fn made_good(before: Vessel, after: Vessel, at: Int, second: Int) -> Leg {
+  first = reckoning.sailed(before, min(second, at))
+  rest = reckoning.sailed(after, max(second - at, 0))
   Leg { east: first.east + rest.east, north: first.north + rest.north }
 }
 
 test "each vessel ends where she sailed to, on her new heading, and the caption agrees" {
   question = sample(each(Situation.all), each(0..3))
-  passage = (Decision.of(question, 120) else return).passages[each(0..3)]
+  at: ActionSecond = each(120, 205, 240)
+  passage = (Decision.of(question, at) else return).passages[each(0..3)]
   (before, after) = (question.encounter, passage.tracks)
   scene = Scene.as_sailed(passage)
   (start, end) = (Replay.showing(scene, 0.0), Replay.showing(scene, 1.0))
@@ -338,10 +341,10 @@ test "each vessel ends where she sailed to, on her new heading, and the caption 
 
     // In a collision, our marker makes room for hers.
     if passage.is_collision() and track == our_track { continue }
-    expect lies_toward(from, to, made_good(first, last, end.second()).right_of(0.0))
+    expect lies_toward(from, to, made_good(first, last, at, end.second()).right_of(0.0))
   }
 
-  to_us = her_to_us(reckoning.from_second(before, 120, after.own, after.other), end.second() - 120)
+  to_us = her_to_us(reckoning.from_second(before, at, after.own, after.other), end.second() - at)
   lamps =
     lights.visible(after.other, turn(0, direction(nearest(to_us.off_the_bow(after.other) * 10.0))))
   letters = lamps.map(lamp => lamp.color.letter).join(" ")
@@ -349,9 +352,11 @@ test "each vessel ends where she sailed to, on her new heading, and the caption 
   expect end.bottom.ends_with("{to_us.miles().to_fixed(1)} miles  We see {letters}")
 }
 
-test "our track runs north until 2:00, and then on the new heading" {
-  scene = Scene.as_sailed(samples.asked(samples.from_starboard()).passages[2])
-  [start, bend] = [0.0, 120.0].map(
+test "our track runs north until the action, and then on the new heading" {
+  (at, miles): (ActionSecond, F64) = each((120, 0.27), (205, 0.46), (240, 0.53))
+  scene = Scene.as_sailed(samples.asked(samples.from_starboard(), at).passages[2])
+  expect scene.tracks.own_position(F64(at)).north.is_near(miles, 0.005)
+  [start, bend] = [0.0, F64(at)].map(
     second => Replay.showing(scene, second / scene.duration).marker(our_track)
   ) else panic("there are two")
   dots = Replay.showing(scene, each(0.0, 0.5, 1.0)).cells.filter(cell => cell.style == our_track)
@@ -363,4 +368,25 @@ test "our track runs north until 2:00, and then on the new heading" {
       lies_toward(bend, cell, 60.0)
     }
   }
+}
+
+test "the second bearing appears at the action, and runs from where we were then" {
+  at: ActionSecond = each(120, 205, 240)
+  scene = Scene.as_sailed(samples.asked(samples.from_starboard(), at).passages[2])
+  [start, before, after] = [0.0, F64(at) - 0.1, F64(at) + 0.1].map(
+    second => Replay.showing(scene, second / scene.duration)
+  ) else panic("there are three")
+  [too_soon, drawn_then] = [before, after].map(replay => replay.cells.filter(cell => {
+    cell.style == theme.faint and not lies_toward(start.marker(our_track), cell, 45.0)
+  })) else panic("there are two")
+
+  expect too_soon.is_empty() and drawn_then.size > 10
+  expect drawn_then.all(cell => lies_toward(after.marker(our_track), cell, 45.0))
+}
+
+test "if she turns at 4:00, we see her green light at 3:50 and her red at 4:10" {
+  scene = Scene.as_sailed(samples.asked(samples.from_port(), 240).passages[1])
+  (second, letters) = each((230, "W G"), (250, "W R"))
+  replay = Replay.showing(scene, F64(second) / scene.duration)
+  expect replay.second() == second and replay.bottom.ends_with("We see {letters}")
 }

@@ -1,4 +1,5 @@
 import ./decisions { Decision }
+import ./motion { ActionSecond }
 import ./motion { Encounter, Vector }
 import ./questions { Question }
 import ./reckoning { degrees, us_to_her }
@@ -221,13 +222,14 @@ test "no star is near enough to be taken for one of her lights" {
 test "all through a run, exactly her visible lights are drawn, under her bearing" {
   set_time_limit(120s)
   question = sample(each(Situation.all), each(0..3))
-  passage = (Decision.of(question, 120) else return).passages[each(0..3)]
-  rest = reckoning.from_second(question.encounter, 120, passage.tracks.own, passage.tracks.other)
+  at: ActionSecond = each(120, 205, 240)
+  passage = (Decision.of(question, at) else return).passages[each(0..3)]
+  rest = reckoning.from_second(question.encounter, at, passage.tracks.own, passage.tracks.other)
   size = each((80, 12), wide)
   for step in 0..=12 {
-    elapsed = (passage.last_second - 120) * step / 12
+    elapsed = (passage.last_second - at) * step / 12
     var frame = Frame.new(size)
-    draw_run(edit frame, passage, 120 + elapsed, :dots)
+    draw_run(edit frame, passage, at + elapsed, :dots)
     aspect = reckoning.her_to_us(rest, elapsed).off_the_bow(rest.other)
     lamps = lights.visible(rest.other, turn(0, direction(nearest(aspect * 10.0))))
     found = spots(frame)

@@ -176,26 +176,28 @@ test "where a situation has two answers, each is right in 40% to 60% of its roun
   }
 }
 
-test "the action is asked in a quarter of each situation with a risk, and a right one is safe" {
+test "an action is asked in a quarter of each risk, or a fifth at 4:00, and a right one is safe" {
   set_time_limit(120s)
   situation = each(Situation.all)
   if situation.title.starts_with("Clear of") { return }
 
-  var rng = random.new(1), asked = 0
+  var rng = random.new(1), asked = 0, asked_late = 0
   for _ in 0..400 {
     question = Progress {}.question_about(situation, edit rng)
-    decision = Decision.of(question, 120) else continue
-    asked += 1
-    right = decision.passages.filter(passage => decision.is_right(passage.action))
-    expect 0 < right.size < decision.passages.size
-    for passage in right {
-      run = reckoning.run(question.encounter, 120, passage.tracks.own, passage.tracks.other)
-      expect run.miles >= 0.25
-      if decision.verdict is :we_give_way and decision.seen is :red | :green {
-        expect not run.crosses_ahead
+    for at in [120, 240] {
+      decision = Decision.of(question, at) else continue
+      if at == 120 { asked += 1 } else { asked_late += 1 }
+      right = decision.passages.filter(passage => decision.is_right(passage.action))
+      expect 0 < right.size < decision.passages.size
+      for passage in right {
+        run = reckoning.run(question.encounter, at, passage.tracks.own, passage.tracks.other)
+        expect run.miles >= 0.25
+        if decision.verdict is :we_give_way and decision.seen is :red | :green {
+          expect not run.crosses_ahead
+        }
       }
     }
   }
 
-  expect asked >= 100
+  expect asked >= 100 and asked_late >= 80
 }
