@@ -4,7 +4,9 @@
 - What should happen when my verdict comes so late that a right action would pass within a quarter
   of a mile? It can't be marked right (rule 8 below), nor wrong, since taking my time isn't a miss.
   For now no action is asked, and the round counts on its two answers. To ask anyway, and show the
-  close pass, rule 8 would have to be relaxed.
+  close pass, rule 8 would have to be relaxed. With every verdict at 4:00, this drops about one
+  question in nine, and leaves "Crossing, she's to starboard" asking in just under a quarter of its
+  rounds.
 
 ## What must always hold
 1. I see exactly the lights that she would show from where I am, no more and no fewer, whenever
@@ -84,9 +86,11 @@
   such action, if no right action is offered or one would pass within a quarter of a mile, if we
   give way and a wrong action's run neither crosses ahead of her nor comes that near, or if any
   choice would have the vessels nearest after 30:00. That's judged for an action at 2:00 and for one
-  at the time of my verdict, and it has to be fair at both.
+  at the time of my verdict, and it has to be fair at both. If only my waiting ruled it out, the
+  review says that too little sea room was left.
 - With the verdict at 2:00, the action is asked in at least a quarter of the rounds of each
-  situation with a risk. No encounter is thrown out for having no action to ask.
+  situation with a risk. At 4:00 it's at least a fifth. No encounter is thrown out for having no
+  action to ask.
 - After an action, the review has its three marks first, so that they show at 80 by 20. The third
   names the right actions on offer, says why, and says when I acted and how near we passed or that
   we collided. A wrong turn that crossed ahead as we gave way is put under Rule 15 between two

@@ -113,6 +113,11 @@ fn her_tack(meeting: Meeting) -> Text {
   "That sidelight puts her heading between {range}, which in this wind can only be {tack} tack."
 }
 
+// Says why a verdict at this second led to no choice of action.
+pub fn too_late_to_act(second: Second) -> Text {
+  "By {words.minutes_and_seconds(second)}, too little sea room was left to ask for an action. That isn't a miss."
+}
+
 // Names the right actions that were on offer.
 pub fn right_actions(decision: Decision) -> Text {
   names = decision.right_actions().map(action => action.title).join(", or ")

@@ -59,6 +59,11 @@ fn explanation(round: Round, grade: Grade) {
   paragraph(explanations.her_lights(round.question))
   ui.label("")
   verdict_mark(round.question, grade)
+  if round.is_too_late_to_act {
+    paragraph(explanations.too_late_to_act(round.second))
+    ui.label("")
+  }
+
   risk_and_duty(round)
 }
 

@@ -208,10 +208,25 @@ test "the run, the review and both replays tell of an action at the same time" (
   panic("the replay never reached {time}")
 }
 
-test "a round that's too late for a safe action counts on its two answers" {
-  var bridge = Bridge.asking(samples.close_to_starboard())
+test "a round that's too late for a safe action says so, and counts on its two answers" {
+  var bridge = Bridge.asking(samples.close_to_starboard(), large)
   screen = bridge.press("pwwwwb1")
   expect screen.contains("If both hold on") and screen.count("✓ Right.") == 2
+  expect beside_replay(screen)
+    .contains("By 4:00, too little sea room was left to ask for an action.")
   expect screen.contains("1 of 1 right")
   expect bridge.press("{right}l").words().list().join(" ").contains("Actions -")
+}
+
+test "that it was too late shows on the smallest screen, even with wrong answers and a warning" {
+  var bridge = Bridge.asking(samples.close_to_starboard(), (80, 20))
+  bridge.app.warning = "A warning takes a row."
+  text = beside_replay(bridge.press("nwwwwb4").replace("┃", " "))
+  expect text.contains(explanations.too_late_to_act(240))
+}
+
+test "waiting isn't blamed if no action would have been asked at 2:00 either" {
+  var bridge = Bridge.asking(each(samples.fast_on_the_beam(), sample(:clear_of_power)), large)
+  screen = bridge.press("pwwwwb1")
+  expect screen.contains("If both hold on") and not beside_replay(screen).contains("sea room")
 }

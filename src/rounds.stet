@@ -16,6 +16,8 @@ pub type Round {
   pub readonly question: Question,
   // The choice of action, once a verdict has led to one. The clock is held from then on.
   pub readonly decision: Decision? = none,
+  // Whether there's no choice of action just because the verdict came after 2:00.
+  pub readonly is_too_late_to_act: Bool = false,
   pub readonly second: Second = 0,
   // When each bearing was taken. The lookout takes the first, so there's always one to compare
   // with.
@@ -114,7 +116,9 @@ pub fn Round.grade(self, verdict: Verdict) -> Grade? {
 pub fn Round.after_verdict(take self) -> Round {
   require @second >= settling_time
 
-  Round { ..self, decision: Decision.of(@question, @second) }
+  decision = Decision.of(@question, @second)
+  is_too_late_to_act = decision is none and Decision.of(@question, settling_time) is not none
+  Round { ..self, decision, is_too_late_to_act }
 }
 
 // Grades all three answers. Returns none if it's too soon, or this action isn't on offer.
