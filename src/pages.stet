@@ -47,8 +47,10 @@ const advice = [
   "                stern, which is to starboard for red and to port for green.",
   "                Both sidelights: turn either way, and don't stop.",
   "                No sidelight: turn either way, or stop.",
-  "← turns 60° to port, ↑ holds on, and → turns 60° to starboard, as from 2:00.",
+  "← turns 60° to port, ↑ holds on, and → turns 60° to starboard.",
   "Under sail, Stop replaces a turn that would end less than 45° from the wind.",
+  "An action takes effect at the time on the clock.",
+  "Acting early leaves more room. If too little is left, no action is asked.",
 ]
 
 fn title(text: Str) { ui.label(text, style: theme.accent) }

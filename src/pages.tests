@@ -61,6 +61,7 @@ test "the help teaches the actions, which can be scrolled to on the smallest scr
     "No sidelight: turn either way, or stop.",
     "← turns 60° to port, ↑ holds on, and → turns 60° to starboard",
     "Stop replaces a turn that would end less than 45° from the wind",
+    "An action takes effect at the time on the clock. Acting early leaves more room.",
   ] {
     expect help.replace(" ┃", "").replace(" │", "").contains(lesson)
   }
