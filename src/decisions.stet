@@ -49,6 +49,10 @@ pub fn Decision.of(question: Question, second: ActionSecond) -> Decision? {
   weigh_choices(question, second)
 }
 
+pub proof fn waiting_never_brings_a_question(question: Question, second: ActionSecond) {
+  claim if Decision.of(question, 120) is none { Decision.of(question, second) is none }
+}
+
 // Returns none unless every choice, taken at this second, can be marked fairly.
 fn weigh_choices(question: Question, second: ActionSecond) -> Decision? {
   encounter = question.encounter

@@ -40,6 +40,9 @@ pub fn Round.new(take question: Question) -> Round { Round { question } }
 
 // The clock stops while the vessels are still well apart, so nobody runs out of time.
 pub fn Round.advance(edit self, seconds: Second) {
+  // Thinking about the action costs nothing.
+  claim if @decision is not none { @second == old @second }
+
   if @decision is none { @second = min(@second + seconds, last_second) }
 }
 
@@ -116,6 +119,10 @@ pub fn Round.grade(self, verdict: Verdict) -> Grade? {
 pub fn Round.after_verdict(take self) -> Round {
   require @second >= settling_time
 
+  claim identical(result.decision, Decision.of(old @question, old @second))
+  claim identical(result.question, old @question) and result.second == old @second
+  claim result.identification == old @identification and result.bearings == old @bearings
+
   decision = Decision.of(@question, @second)
   is_too_late_to_act = decision is none and Decision.of(@question, settling_time) is not none
   Round { ..self, decision, is_too_late_to_act }
@@ -134,6 +141,11 @@ pub fn Round.grade_with_action(self, verdict: Verdict, action: Action) -> Grade?
     }
   } else {
     result is none
+  }
+
+  // The action that's graded is taken at the time on the clock.
+  claim if result is not none {
+    @decision is some(decision) and decision.passage(action)?.tracks.action_second == @second
   }
 
   // An action that's marked right, taken at the time on the clock, never brings us within a quarter
