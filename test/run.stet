@@ -44,11 +44,11 @@ fn main() {
   play([
     ("You have the watch", "\r"),
     ("What is she?", "p"),
-    ("take another bearing", "wwb"),
+    ("take another bearing", "wwwwb"),
     ("What's your verdict?", "4"),
     ("What do you do?", "\x1b[A"),
     ("Watch her lights", "\r"),
-    ("we collided", "q"),
+    ("With your action at 4:00, we collided", "q"),
   ])
 
   // The next watch has that round in its logbook.
