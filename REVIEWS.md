@@ -42,3 +42,41 @@ None of these breaks a rule as it's written. Each seed is with fresh progress.
    and the exit status is 1. Making the night-watch folder itself the link works.
 7. **A round is lost if the program is killed outright at the question,** as NOTES.md says, even
    though its verdict has been marked by then.
+
+## 2027-01-06, of e47c749: no bug found
+
+The code is the same as in the review above, so I looked where that one didn't.
+
+### What I tried
+- **Verdicts.** A separate model of Rules 7, 12 to 15 and 18 agreed on 54,000 encounters, about
+  3,000 from each situation. With fresh progress, they also met NOTES.md's shares: either answer
+  under Rule 12, sail overtaking power, and how often an action is asked at 2:00 and at 4:00.
+- **The watch and the explanations.** I played 6,000 of those at 80 by 20, with letters. The lights
+  at 0:00 and 4:00 and the logged bearings matched the model. So did the review's rule, her range of
+  headings and her tack, which way her bearing drew, and how far off she passes. Each review could
+  be scrolled to its end. On 20,000 seeds, no right turn crossed ahead of a vessel making way that
+  we gave way to, unless she showed both sidelights.
+- **Keys.** 200,000 random keys, with sizes changing between 0 by 0, 80 by 150 and 300 by 20, made
+  1,504 rounds. None panicked, each review opened with all its marks showing, and the score matched
+  the logbook's totals. On a terminal, function, Alt and Ctrl keys swallowed no later key.
+- **Color and time.** Seven kinds of `TERM` and none, and `NO_COLOR` against `FORCE_COLOR`. Whenever
+  no color was sent, the lights were letters. The clock ran at ten times at 80 by 20, at 400 by 120
+  and with B held down, and a long run took under eight seconds at both sizes.
+- **Progress.** A state folder that was unset, empty, relative, new, oddly named, linked or not a
+  folder. A file in an older form, or with a byte order mark, an unknown field or situation, or a
+  situation twice. A save that ran out of room. SIGTERM, SIGINT and SIGQUIT at the question. Each
+  saved the change, or warned and left any file as it was.
+
+### For the owner to decide
+None of these breaks a rule as it's written. Each seed is with fresh progress.
+
+1. **A right action can pass a ship far inside the mile that "No risk" needs.** With `--seed 79`,
+   press Enter, P, W, W, W, W, B, 1, →, Enter. That's marked right, and "we passed 0.29 miles off" a
+   ship at 11 knots, with no word that it's close. Rule 8 in NOTES.md asks only for a quarter of a
+   mile. About four in five right actions against a ship pass within a mile.
+2. **↑ both scrolls the help and answers "Hold on".** With `--seed 89`, press Enter, U, W, W, B, 1,
+   ?, ↓, ↓, ↑, ↑, ?, ↑. The one ↑ after the help has closed is the answer. It's a miss, and can't be
+   taken back.
+3. **A relative `XDG_STATE_HOME` is used as it is.** With `XDG_STATE_HOME=rel`, progress is saved
+   under the current folder, so a watch begun in another folder wouldn't find it. The XDG convention
+   is to ignore a relative path.
