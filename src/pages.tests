@@ -1,4 +1,5 @@
-import ./bridge { Bridge, after_heading, left }
+import json
+import ./bridge { Bridge, after_heading, left, right, up }
 import ./compass { Offset }
 import ./progress { Outcome }
 import ./questions { Question }
@@ -208,4 +209,83 @@ test "a round with no action to ask ends at the verdict, and isn't counted under
   screen = bridge.press(keys)
   expect screen.contains("If both hold on") and screen.count("✓ Right.") == 2
   expect screen.contains("1 of 1 right") and score(bridge.press("{left}l"), "Actions") == "-"
+}
+
+test "rounds that are quit at the question don't live down a wrong action" {
+  var bridge = Bridge.new(89)
+  _ = bridge.press("uwwb1{up}")
+  for _ in 0..2 {
+    bridge.app = app.App.new(bridge.app.saved, 148)
+    _ = bridge.press("\ruwwb1")
+    bridge.app.end_watch()
+  }
+
+  logbook = bridge.press("l")
+  expect score(logbook, "Actions") == "0/1" and score(logbook, "Overtaking under engine") == "2/3 *"
+}
+
+// The score and the weight of "Crossing, she's to starboard".
+fn starboard_line(edit bridge: Bridge) -> (Text, Int) {
+  line = score(bridge.press("l"), "Crossing, she's to starboard")
+  _ = bridge.press("l")
+  (line, bridge.app.saved.progress.of_situation(:crossing_to_starboard).weight())
+}
+
+// Puts this vessel in place of the last one, and presses these keys.
+fn meet(edit bridge: Bridge, question: Question, keys: Str) {
+  bridge.app.next_round()
+  bridge.app.round = Round.new(question)
+  _ = bridge.press(keys)
+}
+
+// Quits, and starts again from what would be in the file.
+fn restart(edit bridge: Bridge) {
+  bridge.app.end_watch()
+  bridge.app = app.App.new(json.decode_saved<storage.Saved>(json.encode(bridge.app.saved)), 0)
+  _ = bridge.press("\r")
+}
+
+test "a wrong action keeps its star from watch to watch, until a right one in that situation" {
+  var bridge = Bridge.new()
+  meet(edit bridge, samples.from_starboard(), "pwwb1{up}")
+  expect starboard_line(edit bridge) == ("0/1 *", 5)
+  meet(edit bridge, samples.fast_on_the_beam(), "pwwb1")
+  expect starboard_line(edit bridge) == ("1/2 *", 3)
+
+  restart(edit bridge)
+  meet(edit bridge, samples.from_starboard(), "pwwb1")
+  restart(edit bridge)
+  expect starboard_line(edit bridge) == ("2/3 *", 3)
+
+  meet(edit bridge, samples.from_ahead(), "pwwb3{right}")
+  expect starboard_line(edit bridge) == ("2/3 *", 3)
+  meet(edit bridge, samples.from_starboard(), "pwwb1{right}")
+  expect starboard_line(edit bridge) == ("3/4", 1) and score(bridge.press("l"), "Actions") == "2/3"
+}
+
+test "a right action makes up for a wrong one even in a round that's otherwise missed" {
+  var bridge = Bridge.new()
+  meet(edit bridge, samples.from_starboard(), "pwwb1{up}")
+  meet(edit bridge, samples.from_starboard(), "swwb1{right}")
+  expect starboard_line(edit bridge) == ("0/2 *", 9)
+  for (line, weight) in [("1/3 *", 7), ("2/4 *", 5), ("3/5 *", 3), ("4/6", 1)] {
+    meet(edit bridge, samples.fast_on_the_beam(), "pwwb1")
+    expect starboard_line(edit bridge) == (line, weight)
+  }
+}
+
+test "two right answers live down a wrong verdict, or a wrong action in older progress" {
+  var bridge = Bridge.new()
+  if each(true, false) {
+    meet(edit bridge, samples.fast_on_the_beam(), "pwwb2")
+  } else {
+    older = `{"progress":{"situations":[["crossing_to_starboard",{"right":0,"missed":1,"owed":2}]],`
+      + `"actions":{"right":0,"missed":1}},"wants_letters":false}`
+    bridge.app = app.App.new(json.decode_saved<storage.Saved>(older), 0)
+    _ = bridge.press("\r")
+  }
+
+  expect starboard_line(edit bridge) == ("0/1 *", 5)
+  for _ in 0..2 { meet(edit bridge, samples.fast_on_the_beam(), "pwwb1") }
+  expect starboard_line(edit bridge) == ("2/3", 1)
 }
