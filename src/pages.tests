@@ -289,3 +289,38 @@ test "two right answers live down a wrong verdict, or a wrong action in older pr
   for _ in 0..2 { meet(edit bridge, samples.fast_on_the_beam(), "pwwb1") }
   expect starboard_line(edit bridge) == ("2/3", 1)
 }
+
+// A round in one of two situations, so that most rounds follow others in the same one.
+data Played { is_head_on: Bool, mistake: Mistake?, is_action_right: Bool? }
+type Mistake = identity | verdict
+
+test "a situation is starred while misses are owed, or its last action was wrong" (
+  rounds: List<Played>,
+) {
+  var saved = storage.Saved {}
+  var owed = Map<Situation, Int>(), last_action = Map<Situation, Bool>()
+  for round in rounds {
+    situation: Situation = if round.is_head_on { :head_on } else { :overtaken }
+    saved.progress.add(Outcome {
+      situation,
+      sighting: :class(:ship),
+      is_identity_right: round.mistake != :identity,
+      is_verdict_right: round.mistake != :verdict,
+      is_action_right: round.is_action_right,
+    })
+
+    is_missed = round.mistake is not none or round.is_action_right == false
+    owed[situation] = ((owed.get(situation) else 0) + if is_missed { 2 } else { -1 }).clamp(0, 4)
+    if round.is_action_right is some(is_right) { last_action[situation] = is_right }
+
+    var bridge = Bridge { app: app.App.new(saved, 0), session: ui.Session.new((80, 20)) }
+    restart(edit bridge)
+    logbook = bridge.press("l")
+    for met, count in owed {
+      lightest = if last_action.get(met) == false { 3 } else { 1 }
+      weight = max(1 + 2 * count, lightest)
+      expect score(logbook, met.title).ends_with("*") == (weight > 1)
+      expect bridge.app.saved.progress.of_situation(met).weight() == weight
+    }
+  }
+}
