@@ -19,6 +19,7 @@
 7. The logbook marks me only on lights that I was shown.
 8. An action that's marked right never brings us within a quarter of a mile of her.
 9. The run, the review and the replay all tell of the same action, at the same time.
+10. A wrong action keeps its situation starred until I've chosen a right one there.
 
 ## Other rules
 - A lone stern light can't be identified, since power and sail look the same from astern. The right
@@ -57,6 +58,7 @@
   "Lone stern light" line, right or wrong, and for no class. Otherwise it counts for her class,
   except that a right "Unknown" then counts on no line under Lights.
 - Progress that was saved without the "Lone stern light" or "Actions" line opens with it empty.
+  Progress from before wrong actions were remembered opens with none outstanding.
 - The clock stops on the help and the logbook, and while the terminal is too small.
 - If progress can't be read or saved, the watch goes on with a warning, a damaged file is left as
   it is, and the program exits with 1. An answer that couldn't be saved isn't tried again.
@@ -101,6 +103,9 @@
   time, which is the one on → if there are two.
 - A wrong action is a miss for its situation, and for no line under Lights. "Actions" counts those
   answered, and has no weight or star.
+- After a wrong action, its situation keeps its star and weighs at least 3, from watch to watch,
+  until I choose a right action there, even in a round that I otherwise miss. Beneath that floor,
+  misses are lived down as usual, so a new miss weighs 5 if the floor was all that was left.
 - A round counts once its last answer is given. If I quit at the question, even by Ctrl-C or by
   closing the terminal, it counts on the two answers given. If the program is killed outright there,
   that round isn't counted.

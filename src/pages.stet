@@ -99,17 +99,18 @@ pub fn logbook(progress: Progress) {
     ui.column(width: :fixed(40), () => {
       title("Situations".pad_end(30) + "Right")
       for situation in Situation.all {
-        entry(situation.title.pad_end(30), progress.of_situation(situation))
+        record = progress.of_situation(situation)
+        entry(situation.title.pad_end(30), record, progress.is_starred(situation))
       }
     })
 
     ui.column(width: :fill, () => {
       title("Lights".pad_end(25) + "Right")
-      for class in Class.all { entry(class.title.pad_end(25), progress.of_class(class)) }
-      entry("Lone stern light".pad_end(25), progress.lone_stern_light)
+      for class in Class.all { lights_entry(class.title, progress.of_class(class)) }
+      lights_entry("Lone stern light", progress.lone_stern_light)
       ui.label("")
       actions = Record { right: progress.actions.right, missed: progress.actions.missed }
-      entry("Actions".pad_end(25), actions)
+      entry("Actions".pad_end(25), actions, is_starred: false)
       ui.label("")
       ui.text(
         "* Missed lately. It comes up more often until you've put it right.",
@@ -119,8 +120,10 @@ pub fn logbook(progress: Progress) {
   }))
 }
 
-fn entry(name: Str, record: Record) {
+fn lights_entry(name: Str, record: Record) { entry(name.pad_end(25), record, record.owed > 0) }
+
+fn entry(name: Str, record: Record, is_starred: Bool) {
   if record.asked() == 0 { return ui.label("{name}-", style: theme.muted) }
   score = "{name}{record.right}/{record.asked()}"
-  if record.owed > 0 { ui.label("{score} *", style: theme.strong) } else { ui.label(score) }
+  if is_starred { ui.label("{score} *", style: theme.strong) } else { ui.label(score) }
 }

@@ -228,7 +228,7 @@ test "rounds that are quit at the question don't live down a wrong action" {
 fn starboard_line(edit bridge: Bridge) -> (Text, Int) {
   line = score(bridge.press("l"), "Crossing, she's to starboard")
   _ = bridge.press("l")
-  (line, bridge.app.saved.progress.of_situation(:crossing_to_starboard).weight())
+  (line, bridge.app.saved.progress.weight_of(:crossing_to_starboard))
 }
 
 // Puts this vessel in place of the last one, and presses these keys.
@@ -320,7 +320,7 @@ test "a situation is starred while misses are owed, or its last action was wrong
       lightest = if last_action.get(met) == false { 3 } else { 1 }
       weight = max(1 + 2 * count, lightest)
       expect score(logbook, met.title).ends_with("*") == (weight > 1)
-      expect bridge.app.saved.progress.of_situation(met).weight() == weight
+      expect bridge.app.saved.progress.weight_of(met) == weight
     }
   }
 }

@@ -7,6 +7,9 @@ import ./vessels { Class }
 
 const max_owed = 4
 
+// The least that a situation weighs while a wrong action is outstanding.
+const wrong_action_weight = 3
+
 type Owed = Int where 0 <= it <= max_owed
 
 // `owed` is how many right answers it will take to live down the misses.
@@ -30,6 +33,8 @@ pub data Progress {
   classes: Map<Class, Record> = Map(),
   lone_stern_light: Record = Record {},
   actions: Tally = Tally {},
+  // The situations in which the last action that was chosen was wrong.
+  wrong_actions: Set<Situation> = Set(),
 }
 
 pub Progress is Json
@@ -40,7 +45,8 @@ pub fn Outcome.is_right(self) -> Bool {
 
 pub fn Record.asked(self) -> Int { @right + @missed }
 
-// How likely this is to come up, against 1 for something that's mastered.
+// How likely this is to come up, against 1 for something that's mastered. A situation's weight
+// depends on its actions too, so it comes from `Progress.weight_of`.
 pub fn Record.weight(self) -> Int {
   claim 1 <= result <= 9
   claim if self == Record {} { result == 2 }
@@ -70,6 +76,25 @@ pub proof fn two_right_answers_live_down_a_miss(record: Record) {
 
 pub fn Progress.of_situation(self, situation: Situation) -> Record {
   @situations.get(situation) else Record {}
+}
+
+pub fn Progress.weight_of(self, situation: Situation) -> Int {
+  claim 1 <= result <= 9
+  claim if @wrong_actions.has(situation) {
+    result == max(@of_situation(situation).weight(), 3)
+  } else {
+    result == @of_situation(situation).weight()
+  }
+
+  weight = @of_situation(situation).weight()
+  if @wrong_actions.has(situation) { max(weight, wrong_action_weight) } else { weight }
+}
+
+pub fn Progress.is_starred(self, situation: Situation) -> Bool {
+  // The logbook's stars are on just the situations that come up more often than a new one.
+  claim result == (@weight_of(situation) >= 3)
+
+  @of_situation(situation).owed > 0 or @wrong_actions.has(situation)
 }
 
 pub fn Progress.of_class(self, class: Class) -> Record { @classes.get(class) else Record {} }
@@ -115,8 +140,24 @@ pub fn Progress.add(edit self, outcome: Outcome) {
     none => old @actions
   }
 
-  if outcome.is_action_right == true { @actions.right = one_more(@actions.right) }
-  if outcome.is_action_right == false { @actions.missed = one_more(@actions.missed) }
+  // A wrong action is outstanding until there's a right one in the same situation.
+  claim every situation: Situation {
+    @wrong_actions.has(situation)
+      == if situation == outcome.situation and outcome.is_action_right is some(is_right) {
+        not is_right
+      } else {
+        (old @wrong_actions).has(situation)
+      }
+  }
+
+  if outcome.is_action_right == true {
+    @actions.right = one_more(@actions.right)
+    _ = @wrong_actions.swap_remove(outcome.situation)
+  } else if outcome.is_action_right == false {
+    @actions.missed = one_more(@actions.missed)
+    @wrong_actions.add(outcome.situation)
+  }
+
   @situations[outcome.situation] = @of_situation(outcome.situation).after(outcome.is_right())
   sighting = outcome.sighting else return
   record = @of_sighting(sighting).after(outcome.is_identity_right)
@@ -127,7 +168,7 @@ pub fn Progress.add(edit self, outcome: Outcome) {
 }
 
 pub fn Progress.next_question(self, edit rng: Rng) -> Question {
-  weights = Situation.all.map(situation => F64(@of_situation(situation).weight()))
+  weights = Situation.all.map(situation => F64(@weight_of(situation)))
   situation = Situation.all[rng.weighted(weights) else panic("the weights are positive")]
   @question_about(situation, edit rng)
 }

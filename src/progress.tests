@@ -76,6 +76,15 @@ test "a missed situation comes up far more often, and the rest still come up" {
   expect Situation.all.all(situation => drawn.has(situation))
 }
 
+test "a situation with a wrong action outstanding still comes up more often after right rounds" {
+  var progress = all_mastered()
+  progress.add(Outcome { ..outcome(:overtaken, :ship, true), is_action_right: false })
+  for _ in 0..5 { progress.add(outcome(:overtaken, :ship, true)) }
+
+  // It should be 3 in 20, and would be 1 in 18 if it were mastered.
+  expect 65 <= draw(progress, 600).count(question => Situation.of(question) is :overtaken) <= 115
+}
+
 test "lights that were misread come up more often" {
   var progress = all_mastered()
   before = draw(progress, 300).count(question => question.encounter.other.class is :schooner)
