@@ -135,6 +135,11 @@ test "a guess at a lone stern light isn't marked against lights that she never s
   expect score(logbook, "Power, under 50 m") == "-"
 }
 
+test "a watch doesn't open with a vessel whose type is gone in a fifth of a second" {
+  question = Bridge.new(2401).app.round.question
+  expect question.lamps(2) != [:stern] or question.lamps(0) == [:stern]
+}
+
 fn sample_where(situation: Situation, is_wanted: fn(Question) -> Bool) -> Question {
   for seed in 0..500 {
     question = sample(situation, seed)

@@ -87,6 +87,26 @@ test "a lone stern light can't be identified, even by a lucky guess" {
   expect question.accepts(:unknown, 0) and not question.accepts(:known(:power), 0)
 }
 
+// She crosses well ahead of us, and turns her stern to us the sooner the less her heading is.
+fn drawing_ahead(heading: Int) -> Question? {
+  Question.of(Encounter {
+    own: vessel(:motor_boat, 0, 10),
+    other: vessel(:motor_boat, heading, 8),
+    wind: 0,
+    start: Vector.toward(3500, 1.2),
+  })
+}
+
+test "a vessel that shows her type at 0:00, and only a stern light by 1:00, is thrown out" {
+  expect drawing_ahead(each(58, 62)) is none
+}
+
+test "she's asked about if she shows her type until after 1:00, or never shows it" {
+  (heading, lamps): (Int, List<Lamp>) = each((63, [:masthead, :starboard]), (57, [:stern]))
+  question = drawing_ahead(heading) else panic("it's fair")
+  expect question.lamps(each(0, 60)) == lamps and question.ruling is :no_risk
+}
+
 test "a vessel that has turned her stern to us can be remembered or called unknown" {
   passing = Encounter {
     own: vessel(:motor_boat, 0, 5),
