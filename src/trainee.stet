@@ -107,6 +107,17 @@ pub proof fn lights_give_the_identity(question: Question, second: Second) {
   colors_are_read_rightly(question.encounter.other, question.meeting(second).aspect())
 }
 
+// The logbook marks the trainee on what her lights tell at 0:00. They tell the same until 1:00, so
+// there's time to read them.
+pub proof fn there_is_time_to_read_her_lights(question: Question, second: Second) {
+  require second <= 60
+
+  claim identify(clues(question, second).colors) == identify(clues(question, 0).colors)
+
+  colors_are_read_rightly(question.encounter.other, question.meeting(0).aspect())
+  colors_are_read_rightly(question.encounter.other, question.meeting(second).aspect())
+}
+
 // Nothing is accepted but her true type, if she showed it, and "Unknown" for a lone white light.
 pub proof fn wrong_identity_is_refused(question: Question, answer: Identity, second: Second) {
   claim question.accepts(answer, second) == match answer {
