@@ -16,7 +16,7 @@
 4. With a risk of collision, the two vessels are never both told to stand on.
 5. I can answer every graded question from the screen, even if I can't tell red from green.
 6. What I get wrong comes back more often, and nothing stops coming back.
-7. The logbook marks me only on lights that I was shown.
+7. The logbook marks me only on lights that I was shown, and had time to read.
 8. An action that's marked right never brings us within a quarter of a mile of her.
 9. The run, the review and the replay all tell of the same action, at the same time.
 10. A wrong action keeps its situation starred until I've chosen a right one there.
@@ -40,8 +40,9 @@
 - Two sailing vessels meet under Rule 12 only if her sidelight and the wind give away her tack.
   Nobody sails within 45° of the wind, or starts within 15° of a dead run. On the same tack, her
   bearing is at least 10° from square to the wind, so that it's clear who's to windward.
-- If she showed what she is and then turned her stern to us, her type and "Unknown" are both right.
-  "Unknown" is judged by the lights that showed when it was given.
+- An encounter is thrown out if she shows her type at 0:00, and only a lone stern light by 1:00.
+  If she turns her stern to us after that, her type and "Unknown" are both right. "Unknown" is
+  judged by the lights that showed when it was given.
 - The identification can be changed until the verdict is given. A round is right only if all its
   answers are.
 - Her lights are magnified. The view turns by itself to keep her in sight, even astern.

@@ -9,6 +9,9 @@ import ./vessels { Class, Kind, Vessel }
 pub const last_second = 240
 pub type Second = Int where 0 <= it <= last_second
 
+// The trainee has at least this long to read the lights that she first shows.
+const reading_time = 60
+
 // By this time, a bearing has either moved clearly or it isn't going to.
 pub const settling_time = 120
 
@@ -146,6 +149,9 @@ pub fn is_fair(meeting: Meeting, first_bearing: Direction, second: Int, ruling: 
   // "Unknown" mustn't turn into a wrong answer just as the trainee gives it.
   first = Meeting { ..meeting, bearing: first_bearing }
   if identity(first) is :unknown and identity(meeting) is not :unknown { return false }
+
+  // Nor may she hide her type before there has been time to read it.
+  if second <= reading_time and identity(meeting) != identity(first) { return false }
 
   change = turn(first_bearing, meeting.bearing).abs()
   if ruling is :no_risk { return second < settling_time or change >= min_clear_change }
