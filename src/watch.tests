@@ -207,3 +207,24 @@ test "the help holds the run, another action can't be taken, and Enter skips to 
   expect bridge.press("\r") == start
   expect bridge.press("\r").contains("Your action: turn to port") and bridge.app.graded_count == 1
 }
+
+test "one Enter too many doesn't lose the review" {
+  var bridge = Bridge.new(89)
+  _ = bridge.press("uwwb1{up}\r\r")
+  bridge.wait(100)
+  expect bridge.press("").contains("Your action: hold on")
+}
+
+test "Space skips the run and does nothing in the review, and only then does Enter go on" {
+  var bridge = Bridge.asking(samples.from_starboard())
+  start = bridge.press("pwwb1{up}")
+  expect start.contains("Space skip") and not start.contains("Enter")
+  expect bridge.press("\r\r") == start
+
+  if each(true, false) { _ = bridge.press(" ") } else { bridge.wait(100) }
+  review = bridge.press("")
+  expect review.count("✓ Right.") == 2 and review.contains("✗ Wrong. You said: hold on.")
+  expect review.contains("Enter next") and not review.contains("Space")
+  expect bridge.press("   ") == review
+  expect bridge.press("\r").contains("What is she?")
+}
