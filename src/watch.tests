@@ -228,3 +228,29 @@ test "Space skips the run and does nothing in the review, and only then does Ent
   expect bridge.press("   ") == review
   expect bridge.press("\r").contains("What is she?")
 }
+
+test "whichever key skips the run leaves the review alone, however late or often it's pressed" (
+  choice: u8,
+  delay: u8,
+) {
+  var bridge = Bridge.asking(samples.from_starboard())
+  _ = bridge.press("pwwb1{[left, up, right][choice % 3]}")
+  skipping = bridge.session.active_events().filter(event => {
+    var trial = copy bridge
+    trial.session.send_event(event)
+    trial.press("").contains("Your action")
+  })
+
+  expect not skipping.is_empty()
+  bridge.wait(Int(delay) % 100)
+  for event in skipping {
+    var trial = copy bridge
+    trial.session.send_event(event)
+    review = trial.press("")
+    expect review.contains("Your action")
+    for _ in 0..3 {
+      trial.session.send_event(event)
+      expect trial.press("") == review
+    }
+  }
+}
