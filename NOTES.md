@@ -20,6 +20,7 @@
 8. An action that's marked right never brings us within a quarter of a mile of her.
 9. The run, the review and the replay all tell of the same action, at the same time.
 10. A wrong action keeps its situation starred until I've chosen a right one there.
+11. The key that skips the run never leaves the review.
 
 ## Other rules
 - A lone stern light can't be identified, since power and sail look the same from astern. The right
@@ -81,7 +82,7 @@
   her a quarter of a mile from us if we hold on.
 - The run is watched from the helm, from my action. It ends two minutes after the vessels are
   nearest, or sooner if she's 2 miles off. A collision ends it as they come within 0.03 miles. It
-  takes ten seconds at most, and Enter skips it. Vessels that get no nearer after my action are
+  takes ten seconds at most, and Space skips it. Vessels that get no nearer after my action are
   nearest as I take it.
 - The run gives her bearing and range as they change. Its clock stops on the help and the logbook
   too. If a turn leaves the wind dead astern, the helm says "running" in place of our tack.

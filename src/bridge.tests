@@ -43,7 +43,7 @@ pub fn Bridge.answer(edit self, keys: Str) -> Text {
   screen = @press(keys)
   decision = @app.round.decision else return screen
   index = decision.passages.find_where(passage => decision.is_right(passage.action))
-  @press([left, up, right][index else panic("one is right")] + "\r")
+  @press([left, up, right][index else panic("one is right")] + " ")
 }
 
 pub fn Bridge.wait(edit self, tenths: Int) {

@@ -113,7 +113,7 @@ test "the third mark names the right action, says why, and says what came of min
   )
 
   var bridge = Bridge.asking(samples.from_starboard(), large)
-  expect beside_replay(bridge.press("p{"w".repeat(minutes)}b1{key}\r")).contains(
+  expect beside_replay(bridge.press("p{"w".repeat(minutes)}b1{key} ")).contains(
     "We give way. {mark} Turn to starboard. We saw her red, so starboard is toward her stern. "
       + "With your action at {minutes}:00, {outcome}"
   )
@@ -121,14 +121,14 @@ test "the third mark names the right action, says why, and says what came of min
 
 test "a right action after a wrong verdict is marked right, and the round is a miss" {
   var bridge = Bridge.asking(samples.from_port(), large)
-  screen = bridge.press("pwwb1{up}\r")
+  screen = bridge.press("pwwb1{up} ")
   expect beside_replay(screen).contains("→ She gives way. ✓ Right. Hold on.")
   expect screen.contains("0 of 1 right")
 }
 
 test "crossing ahead of a yacht isn't put under Rule 15" {
   var bridge = Bridge.asking(samples.yacht_from_port(), large)
-  text = beside_replay(bridge.press("swwb1{right}\r"))
+  text = beside_replay(bridge.press("swwb1{right} "))
   expect text.contains("We crossed ahead") and not text.contains("Rule 15")
 }
 
@@ -139,7 +139,7 @@ test "all three marks show on the smallest screen, even with wrong answers and a
   _ = bridge.press("n{each("ww", "wwww")}b4")
   decision = bridge.app.round.decision else return
   choice = each(0..3)
-  text = beside_replay(bridge.press("{[left, up, right][choice]}\r").replace("┃", " "))
+  text = beside_replay(bridge.press("{[left, up, right][choice]} ").replace("┃", " "))
   expect text.count("✓ Right.") + text.count("✗ Wrong.") == 3
   expect text.contains(explanations.outcome(decision, decision.passages[choice]))
   expect text.contains("A replay") != decision.is_right(decision.passages[choice].action)
@@ -147,7 +147,7 @@ test "all three marks show on the smallest screen, even with wrong answers and a
 
 test "after a wrong action, A switches the replay to a right one and back, and changes no mark" {
   var bridge = Bridge.asking(samples.from_ahead())
-  mine = bridge.press("pwwb3{left}\r")
+  mine = bridge.press("pwwb3{left} ")
   saved = bridge.app.saved
   expect mine.contains("Your action: turn to port") and mine.contains("✕")
 
@@ -160,16 +160,16 @@ test "after a wrong action, A switches the replay to a right one and back, and c
 
 test "A does nothing after a right action, and doesn't carry over to the next round" {
   var bridge = Bridge.asking(samples.from_starboard())
-  _ = bridge.press("pwwb1{left}\ra\r")
+  _ = bridge.press("pwwb1{left} a\r")
   bridge.app.round = Round.new(samples.from_starboard())
-  mine = bridge.press("pwwb1{right}\r")
+  mine = bridge.press("pwwb1{right} ")
   expect mine.contains("Your action: turn to starboard") and not mine.contains("✕")
   expect bridge.press("a") == mine
 }
 
 test "taking my time isn't a miss" {
   var bridge = Bridge.asking(samples.from_starboard())
-  expect bridge.press("pwwwwb1{right}\r").contains("1 of 1 right")
+  expect bridge.press("pwwwwb1{right} ").contains("1 of 1 right")
   expect bridge.press("l").words().list().join(" ").contains("Actions 1/1")
 }
 
@@ -182,7 +182,7 @@ test "the action dates from the verdict, and not from the last bearing or my cho
   _ = bridge.press("w?")
   bridge.wait(10)
   expect after_heading(bridge.press("\r{right}"), "3:25") == "Watch her lights."
-  expect beside_replay(bridge.press("\r"))
+  expect beside_replay(bridge.press(" "))
     .contains("With your action at 3:25, we passed 0.48 miles off.")
 }
 
@@ -191,7 +191,7 @@ test "the run, the review and both replays tell of an action at the same time" (
   bridge.app.round.advance(at)
   time = words.minutes_and_seconds(at)
   expect after_heading(bridge.press("pb2{right}"), time) == "Watch her lights."
-  expect beside_replay(bridge.press("\r").replace("┃", " ")).contains("With your action at {time},")
+  expect beside_replay(bridge.press(" ").replace("┃", " ")).contains("With your action at {time},")
 
   // She turns as we act, and her green light becomes red.
   _ = bridge.press(each("", "a"))

@@ -44,7 +44,7 @@ fn page(edit app: App) -> List<Run> {
 fn on_watch(edit app: App) -> List<Run> {
   if app.run_beat is some(beats) and app.passage() is some(passage) {
     watch.show_run(edit app, passage, beats)
-    offer("Enter", "skip")
+    offer("Space", "skip")
   } else if app.grade is some(grade) {
     review.show(edit app, grade)
     offer("Enter", "next") + offer("R", "replay") + offer("↑↓", "scroll")

@@ -206,7 +206,7 @@ test "a trainee who reads only the smallest screen, with no color, gets every an
     verdict_key = key_offered(helm, "Verdict", verdict_label(trainee.decide(clues)))
     var screen = bridge.press("{identity_key}{verdict_key}")
     is_asked = screen.contains("What do you do?")
-    if is_asked { screen = bridge.press(action_key(screen) + "\r") }
+    if is_asked { screen = bridge.press(action_key(screen) + " ") }
     expect screen.count("✓ Right.") == if is_asked { 3 } else { 2 }
     _ = bridge.press("\r")
   }

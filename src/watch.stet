@@ -93,7 +93,8 @@ pub fn show_run(edit app: App, passage: Passage, beats: Size) {
     app.run_beat = if beats + 1 < seconds.ceil_div(pace) + resting_beats { beats + 1 } else { none }
   }
 
-  if ui.is_pressed(:enter) { app.run_beat = none }
+  // The review has no use for this key, so pressing it twice or too late loses nothing.
+  if ui.is_pressed(:char(' ')) { app.run_beat = none }
 }
 
 // Returns the slowest pace at which a run of this many seconds fits.

@@ -199,13 +199,13 @@ test "a run of any length has a pace that shows it in ten seconds" {
   }
 }
 
-test "the help holds the run, another action can't be taken, and Enter skips to the review" {
+test "the help holds the run, another action can't be taken, and Space skips to the review" {
   var bridge = Bridge.asking(samples.from_starboard())
   start = bridge.press("pwwb1{left}")
   _ = bridge.press("{right}?")
   bridge.wait(20)
   expect bridge.press("\r") == start
-  expect bridge.press("\r").contains("Your action: turn to port") and bridge.app.graded_count == 1
+  expect bridge.press(" ").contains("Your action: turn to port") and bridge.app.graded_count == 1
 }
 
 test "one Enter too many doesn't lose the review" {

@@ -47,7 +47,7 @@ fn main() {
     ("take another bearing", "wwwwb"),
     ("What's your verdict?", "4"),
     ("What do you do?", "\x1b[A"),
-    ("Watch her lights", "\r"),
+    ("Watch her lights", " "),
     ("With your action at 4:00, we collided", "q"),
   ])
 
