@@ -1,6 +1,6 @@
 import ./bridge { Bridge, after_heading, left, right, up }
 import ./motion { ActionSecond }
-import ./samples { sample }
+import ./samples { meet, sample, vessel }
 import ./situations { Situation }
 
 const large = (120, 40)
@@ -229,4 +229,41 @@ test "waiting isn't blamed if no action would have been asked at 2:00 either" {
   var bridge = Bridge.asking(each(samples.fast_on_the_beam(), sample(:clear_of_power)), large)
   screen = bridge.press("pwwwwb1")
   expect screen.contains("If both hold on") and not beside_replay(screen).contains("sea room")
+}
+
+const close = "That's close: a clear pass is half a mile."
+const close_to_a_ship = "That's close: a clear pass is a mile from a ship."
+
+test "a right action that passes a ship 0.29 miles off is called close" {
+  var bridge = Bridge.new(79, large)
+  expect beside_replay(bridge.press("pwwwwb1{right} "))
+    .contains("we passed 0.29 miles off. {close_to_a_ship}")
+}
+
+test "a pass under half a mile as shown, or a mile from a ship, is close, and keeps its mark" {
+  (square, ahead) = (samples.from_starboard(), samples.from_ahead())
+  crossing_ship = meet(vessel(0, 9), 45, 1.9, vessel(270, 9, :ship))
+  ship_ahead = meet(vessel(0, 6), 0, 2.0, vessel(180, 10, :ship))
+  crossed = "We crossed ahead of her, against Rule 15."
+  (question, keys, is_right, told): (Question, Text, Bool, Text) = each(
+    (square, "pwwb1{right}", true, "2:00, we passed 0.61 miles off."),
+    (square, "pwwwwb1{right}", true, "4:00, we passed 0.42 miles off. {close}"),
+    (square, "pwwwwb1{left}", false, "4:00, we passed 0.42 miles off. {close} {crossed}"),
+    (ahead, "pwwwb3{up}", false, "3:00, we passed 0.50 miles off."),
+    (crossing_ship, "pwwb1{right}", true, "2:00, we passed 0.74 miles off. {close_to_a_ship}"),
+    (ship_ahead, "pwwb3{right}", true, "2:00, we passed 1.27 miles off."),
+    (samples.yacht_from_port(), "swwb1{up}", false, "2:00, we collided."),
+  )
+
+  var bridge = Bridge.asking(question, (80, 20))
+  text = beside_replay(bridge.press("{keys} ").replace("┃", " "))
+  next: Text = if is_right { explanations.her_lights(question).first_bytes(10) } else { "A replay" }
+  expect text.contains("With your action at {told} {next}")
+  expect (text.count("✓ Right."), text.count("✗ Wrong.")) == if is_right { (3, 0) } else { (2, 1) }
+}
+
+test "after holding on into a yacht that shows her green, A shows the turn to port" {
+  var bridge = Bridge.asking(samples.yacht_from_port(), large)
+  expect beside_replay(bridge.press("swwb1{up} ")).contains("hold on. → Turn to port. We saw")
+  expect bridge.press("a").contains("Right action: turn to port")
 }
