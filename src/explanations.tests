@@ -237,3 +237,35 @@ test "we're said to have crossed ahead just when a wrong turn did, as we gave wa
       == (passage.tracks.other.knots < question.encounter.other.knots)
   }
 }
+
+// Goes by the distance that the trainee reads, for each choice on offer.
+fn check_close_passes(decision: Decision) {
+  for passage in decision.passages {
+    (clear_miles, clear_pass) = if passage.tracks.other.class is :ship {
+      (1.0, "a mile from a ship")
+    } else {
+      (0.5, "half a mile")
+    }
+
+    text = outcome(decision, passage)
+    shown = text.cut_text("we passed ").1.map(rest => numbers_in(rest)[0])
+    if shown is some(miles) and miles < clear_miles {
+      expect text.contains("miles off. That's close: a clear pass is {clear_pass}.")
+    } else {
+      expect not text.contains("close")
+    }
+  }
+}
+
+test "a pass is called close just when it reads as less than a clear one" (
+  situation: Situation,
+  seed: u32,
+  at: ActionSecond,
+) {
+  check_close_passes(Decision.of(sample(situation, seed), at) else return)
+}
+
+test "a pass becomes close at the very second of delay at which it reads as under the limit" {
+  question = each(samples.from_ahead(), meet(vessel(0, 6), 0, 2.0, vessel(180, 10, :ship)))
+  for at in 120..=240 { check_close_passes(asked(question, at)) }
+}
