@@ -100,7 +100,9 @@
   we collided. A wrong turn that crossed ahead as we gave way is put under Rule 15 between two
   power-driven vessels, and under Rule 8 otherwise. A vessel that's fishing doesn't count as
   power-driven.
-- That replay shows both tracks as sailed, the bearings at 0:00 and at my action, and a cross only
+- After any action that isn't a collision, right or wrong, the review says "That's close" if the
+  distance as it's shown is under half a mile, or a mile from a ship. That changes no mark.
+- Its replay shows both tracks as sailed, the bearings at 0:00 and at my action, and a cross only
   for a collision. After a wrong action, A switches between mine and a right one taken at the same
   time, which is the one on → if there are two.
 - A wrong action is a miss for its situation, and for no line under Lights. "Actions" counts those

@@ -154,7 +154,7 @@ pub fn outcome(decision: Decision, passage: Passage) -> Text {
   }
 
   time = words.minutes_and_seconds(passage.tracks.action_second)
-  text = "{hers}With your action at {time}, {words.how_near(passage)}."
+  text = "{hers}With your action at {time}, {words.how_near(passage)}"
   is_wrong_turn = passage.action is :port | :starboard and not decision.is_right(passage.action)
   if decision.verdict is not :we_give_way or not is_wrong_turn or not passage.crosses_ahead() {
     return text

@@ -216,7 +216,7 @@ test "what came of an action is told, and Rule 15 is cited only between power-dr
 test "the time of the action is told to the second" {
   decision = asked(samples.from_starboard(), 205)
   expect outcome(decision, decision.passages[2])
-    == "With your action at 3:25, we passed 0.48 miles off."
+    == "With your action at 3:25, we passed 0.48 miles off. That's close: a clear pass is half a mile."
 }
 
 test "we're said to have crossed ahead just when a wrong turn did, as we gave way" {

@@ -129,7 +129,7 @@ pub fn Question.accepts(self, answer: Identity, second: Second) -> Bool {
 
 // Rule 7(d)(ii): there can be a risk although the bearing changes, at close range or with a very
 // large vessel.
-fn safe_distance(other: Vessel) -> F64 {
+pub fn safe_distance(other: Vessel) -> F64 {
   if other.class is :ship { 1.0 } else { 0.5 }
 }
 

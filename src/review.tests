@@ -5,6 +5,9 @@ import ./situations { Situation }
 
 const large = (120, 40)
 
+const close = "That's close: a clear pass is half a mile."
+const close_to_a_ship = "That's close: a clear pass is a mile from a ship."
+
 // The text to the right of the replay, as one line.
 fn beside_replay(screen: Str) -> Text {
   rows = screen.lines()
@@ -105,11 +108,11 @@ test "the whole explanation can be scrolled to on the smallest screen" {
 }
 
 test "the third mark names the right action, says why, and says what came of mine" {
-  (minutes, miles) = each((2, "0.61"), (4, "0.42"))
+  (minutes, distance): (Int, Text) = each((2, "0.61 miles off."), (4, "0.42 miles off. {close}"))
   (key, mark, outcome): (Str, Str, Text) = each(
-    (right, "✓ Right.", "we passed {miles} miles off. A masthead"),
+    (right, "✓ Right.", "we passed {distance} A masthead"),
     (up, "✗ Wrong. You said: hold on. →", "we collided."),
-    (left, "✗ Wrong. You said: turn to port. →", "we passed {miles} miles off. We crossed ahead"),
+    (left, "✗ Wrong. You said: turn to port. →", "we passed {distance} We crossed ahead"),
   )
 
   var bridge = Bridge.asking(samples.from_starboard(), large)
@@ -230,9 +233,6 @@ test "waiting isn't blamed if no action would have been asked at 2:00 either" {
   screen = bridge.press("pwwwwb1")
   expect screen.contains("If both hold on") and not beside_replay(screen).contains("sea room")
 }
-
-const close = "That's close: a clear pass is half a mile."
-const close_to_a_ship = "That's close: a clear pass is a mile from a ship."
 
 test "a right action that passes a ship 0.29 miles off is called close" {
   var bridge = Bridge.new(79, large)

@@ -49,9 +49,22 @@ pub fn choice(passage: Passage) -> Text {
   }
 }
 
+// Ends a sentence with how near we passed, and says so if that's nearer than "No risk" allows.
 pub fn how_near(passage: Passage) -> Text {
-  if passage.is_collision() { return "we collided" }
-  "we passed {passage.approach.miles.to_fixed(2)} miles off"
+  if passage.is_collision() { return "we collided." }
+  shown = passage.approach.miles.to_fixed(2)
+  passed = "we passed {shown} miles off."
+
+  // This goes by the figure as it's shown, so that 0.50 is never said to fall short of half a mile.
+  miles = shown.to_float() else panic("it's a number")
+  if miles >= questions.safe_distance(passage.tracks.other) { return passed }
+  clear_pass = if passage.tracks.other.class is :ship {
+    "a mile from a ship"
+  } else {
+    "half a mile"
+  }
+
+  "{passed} That's close: a clear pass is {clear_pass}."
 }
 
 expect minutes_and_seconds(125) == "2:05"
