@@ -4,3 +4,7 @@ stet 55 sha384:26ddffcae810c9e652173bd82c143449b901fbec22662ef3d37be99e9c436ea6b
 limits src/main.stet
   may edit $XDG_STATE_HOME/night-watch, $LOCALAPPDATA/night-watch, $HOME/.local/state/night-watch
   only src/storage may use files
+
+// The script makes the folders that it starts the program in, and looks at what's left in them.
+limits test/run.stet
+  only test/run may use files

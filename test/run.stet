@@ -1,6 +1,7 @@
 // Types into the built program, PROGRAM, on a terminal of its own, and checks what it draws and
 // saves.
 import exec
+import io
 import net
 import system
 import tasks
@@ -14,14 +15,21 @@ fn wait_for(terminal: net.Conn, edit screen: tui.Pane, text: Str) {
   }
 }
 
-// Runs the program once. Each step is the text to wait for, and then the keys to type.
-fn play(steps: [(Str, Str)]) {
+// Runs the program once, in a new folder. Each step is the text to wait for, and then the keys to
+// type.
+fn play(folder: Path, steps: [(Str, Str)]) {
+  io.make_folders(folder)
   program = Env.get("PROGRAM") else panic("PROGRAM isn't set")
   options = exec.Start {
     input: :terminal,
     output: :terminal,
     rows: 24,
-    settings: [exec.EnvVar { name: "XDG_STATE_HOME", value: "state" }],
+    folder,
+    settings: [
+      exec.EnvVar { name: "XDG_STATE_HOME", value: "rel" },
+      exec.unset("LOCALAPPDATA"),
+      exec.EnvVar { name: "HOME", value: system.any_setting(io.real_path("home")) },
+    ],
     columns: 80,
     input_permit: exec.any_input(),
   }
@@ -41,7 +49,8 @@ fn play(steps: [(Str, Str)]) {
 }
 
 fn main() {
-  play([
+  io.make_folders("home")
+  play("first", [
     ("You have the watch", "\r"),
     ("What is she?", "p"),
     ("take another bearing", "wwwwb"),
@@ -51,6 +60,8 @@ fn main() {
     ("With your action at 4:00, we collided", "q"),
   ])
 
-  // The next watch has that round in its logbook.
-  play([("You have the watch", "l"), ("/1", "q")])
+  // The next watch has that round in its logbook, although it starts somewhere else.
+  play("second", [("You have the watch", "l"), ("/1", "q")])
+  if not io.exists("home/.local/state/night-watch/progress.json") { panic("it isn't under HOME") }
+  if io.exists("first/rel") or io.exists("second/rel") { panic("it used the relative path") }
 }
