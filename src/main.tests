@@ -11,7 +11,7 @@ import ./decisions
 const progress_file = "home/.local/state/night-watch/progress.json"
 
 with Env = FakeEnv {
-  vars: Map.of_pairs([("HOME", "home"), ("TERM", "xterm-256color")]),
+  vars: Map.of_pairs([("HOME", "/here/home"), ("TERM", "xterm-256color")]),
   arguments: [],
 },
   Fs, Disk, FileInfo, FileControl = FakeDisk.new(),

@@ -2,7 +2,8 @@ import sim
 import system { FakeDisk, FakeEnv, FakeLog }
 import tasks
 
-with Env = FakeEnv { vars: Map.of_pairs([("HOME", "home")]), arguments: [] },
+// The fake disk's working folder is /here, and `Fs.files` names its files from there.
+with Env = FakeEnv { vars: Map.of_pairs([("HOME", "/here/home")]), arguments: [] },
   Fs, Disk, FileInfo, FileControl = FakeDisk.new(),
   Log = FakeLog.new()
 
@@ -31,9 +32,36 @@ test "progress is kept under XDG_STATE_HOME, or else LOCALAPPDATA, or else HOME"
     ([], "home/.local/state"),
   )
 
-  for name in names { Env.vars[name] = name.lower_ascii() }
+  for name in names { Env.vars[name] = "/here/{name.lower_ascii()}" }
   save([miss])
   expect Fs.files.has("{expected}/night-watch/progress.json") and misses() == 1
+}
+
+test "only an absolute path says where progress is kept, whichever variable it's in" {
+  run_as_written()
+  var places = List<Text>()
+  Env.vars = Map()
+  for (name, below) in [("XDG_STATE_HOME", ""), ("LOCALAPPDATA", ""), ("HOME", "/.local/state")] {
+    start: Str? = each(none, "/here/", "", "./", "../", "~/")
+    Env.vars[name] = "{start else continue}{name}"
+    if start == "/here/" { places.push("{name}{below}/night-watch/progress.json") }
+  }
+
+  if places.is_empty() {
+    expect save([miss]) fails settings.Invalid { .. }
+  } else {
+    save([miss])
+    expect misses() == 1
+  }
+
+  expect Fs.files.keys() == places.first_items(1)
+}
+
+test "an empty XDG_STATE_HOME counts as unset" {
+  run_as_written()
+  Env.vars["XDG_STATE_HOME"] = ""
+  save([miss])
+  expect Fs.files.has("home/.local/state/night-watch/progress.json")
 }
 
 test "copies that save at the same time keep each other's results" {
