@@ -17,11 +17,16 @@ pub fn Saved.apply(edit self, change: Change) {
   }
 }
 
+// A relative path would make progress depend on the folder that the program was started in.
+fn if_absolute(take path: Path?) -> Path? {
+  if (try path).display().starts_with("/") { path } else { none }
+}
+
 fn folder() -> Path {
-  settings.path("XDG_STATE_HOME/night-watch")
-    else settings.path("LOCALAPPDATA/night-watch")
-    else settings.path("HOME/.local/state/night-watch")
-    else fail settings.invalid("HOME", "it isn't set")
+  if_absolute(settings.path("XDG_STATE_HOME/night-watch"))
+    else if_absolute(settings.path("LOCALAPPDATA/night-watch"))
+    else if_absolute(settings.path("HOME/.local/state/night-watch"))
+    else fail settings.invalid("HOME", "it isn't set to an absolute path")
 }
 
 fn file() -> Path { "{folder()}/progress.json" }
