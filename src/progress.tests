@@ -185,7 +185,7 @@ test "where a situation has two answers, each is right in 40% to 60% of its roun
   }
 }
 
-test "an action is asked in a quarter of each risk, or a fifth at 4:00, and a right one is safe" {
+test "an action is asked in a quarter of each risk, at 2:00 or 4:00, and a right one is safe" {
   set_time_limit(120s)
   situation = each(Situation.all)
   if situation.title.starts_with("Clear of") { return }
@@ -208,5 +208,5 @@ test "an action is asked in a quarter of each risk, or a fifth at 4:00, and a ri
     }
   }
 
-  expect asked >= 100 and asked_late >= 80
+  expect asked >= 100 and asked_late >= 100
 }
