@@ -210,3 +210,31 @@ test "an action is asked in a quarter of each risk, at 2:00 or 4:00, and a right
 
   expect asked >= 100 and asked_late >= 100
 }
+
+// Within a situation, progress only changes how often each of her lights comes up. So a share that
+// holds for each of them holds whatever has been missed.
+test "an action is asked in a quarter of each risk, whatever her lights and whenever the verdict" {
+  set_time_limit(120s)
+  situation = each(Situation.all)
+  if situation.title.starts_with("Clear of") { return }
+
+  rounds = rounds_of(situation)
+  for sighting in sightings {
+    seen = rounds.filter(question => question.sighting() == sighting)
+    for at in 120..=240 by 30 {
+      expect 4 * seen.count(question => Decision.of(question, at) is not none) >= seen.size
+    }
+  }
+}
+
+test "crossings from starboard still come up that leave no room to act, at 2:00 or only by 4:00" {
+  rounds = rounds_of(:crossing_to_starboard)
+  for class in [Class.motor_boat, :ship] {
+    tight = rounds.filter(question => {
+      question.encounter.other.class == class and Decision.of(question, 240) is none
+    })
+
+    expect tight.count(question => Decision.of(question, 120) is none) >= 60
+    expect tight.count(question => Decision.of(question, 120) is not none) >= 15
+  }
+}
