@@ -92,9 +92,9 @@
   choice would have the vessels nearest after 30:00. That's judged for an action at 2:00 and for one
   at the time of my verdict, and it has to be fair at both. If only my waiting ruled it out, the
   review says that too little sea room was left.
-- With the verdict at 2:00, the action is asked in at least a quarter of the rounds of each
-  situation with a risk. At 4:00 it's at least a fifth. No encounter is thrown out for having no
-  action to ask.
+- The action is asked in at least a quarter of the rounds of each situation with a risk, whenever
+  the verdict comes and whatever I've missed. To that end, a crossing from starboard with no action
+  to ask at 4:00 is passed over half the time. Every fair encounter still comes up.
 - After an action, the review has its three marks first, so that they show at 80 by 20. The third
   names the right actions on offer, says why, and says when I acted and how near we passed or that
   we collided. A wrong turn that crossed ahead as we gave way is put under Rule 15 between two

@@ -1,6 +1,6 @@
 import ./motion { Encounter }
 import ./reckoning { Leg, degrees, her_to_us, us_to_her }
-import ./samples { asked, sample }
+import ./samples { asked, meet, sample, vessel }
 import ./situations { Situation }
 import ./vessels { Vessel }
 
@@ -98,7 +98,7 @@ test "nothing is asked once it's too late for the right turn to keep a quarter o
 }
 
 test "waiting doesn't bring a question that there wasn't at 2:00" {
-  question = sample(:crossing_to_starboard, 11)
+  question = meet(vessel(313, 4), 359, 1.85, vessel(214, 5))
   expect weigh_choices(question, 240) is not none
   expect Decision.of(question, each(120, 240)) is none
 }

@@ -1,6 +1,7 @@
 // The situations that are practiced, and the making of a question for one of them.
 import random { Rng }
 import ./compass { direction }
+import ./decisions { Decision }
 import ./motion { Encounter, Vector, velocity }
 import ./questions { Question }
 import ./rules { Ruling, Verdict }
@@ -75,6 +76,15 @@ fn verdict_to_try(situation: Situation, edit rng: Rng) -> Verdict? {
   if rng.chance(0.5) { :we_give_way } else { :she_gives_way }
 }
 
+// Most crossings from starboard leave no action to ask by 4:00. Only this share of those is kept,
+// so that one is asked in over a quarter of the rounds, even if they're all with ships.
+const share_of_tight_crossings = 0.5
+
+fn is_tight_crossing(question: Question) -> Bool {
+  Situation.of(question) is :crossing_to_starboard
+    and Decision.of(question, questions.last_second) is none
+}
+
 // Tries random encounters until one is a fair question about this situation.
 pub fn make_question(situation: Situation, edit rng: Rng) -> Question {
   claim Situation.of(result) == situation
@@ -88,7 +98,8 @@ pub fn make_question(situation: Situation, edit rng: Rng) -> Question {
     ruling = questions.ruling_if_fair(encounter) else continue
     if classify(ruling, own.kind(), encounter.other.kind()) != situation { continue }
     if verdict is some(wanted) and ruling.verdict() != wanted { continue }
-    if Question.of(encounter) is some(question) { return question }
+    question = Question.of(encounter) else continue
+    if not is_tight_crossing(question) or rng.chance(share_of_tight_crossings) { return question }
   }
 }
 
