@@ -1,12 +1,7 @@
 # Notes
 
 ## Open questions about the spec
-- What should happen when my verdict comes so late that a right action would pass within a quarter
-  of a mile? It can't be marked right (rule 8 below), nor wrong, since taking my time isn't a miss.
-  For now no action is asked, and the round counts on its two answers. To ask anyway, and show the
-  close pass, rule 8 would have to be relaxed. With every verdict at 4:00, this drops about one
-  question in nine, and leaves "Crossing, she's to starboard" asking in just under a quarter of its
-  rounds.
+None.
 
 ## What must always hold
 1. I see exactly the lights that she would show from where I am, no more and no fewer, whenever
@@ -102,9 +97,9 @@
   power-driven.
 - After any action that isn't a collision, right or wrong, the review says "That's close" if the
   distance as it's shown is under half a mile, or a mile from a ship. That changes no mark.
-- Its replay shows both tracks as sailed, the bearings at 0:00 and at my action, and a cross only
-  for a collision. After a wrong action, A switches between mine and a right one taken at the same
-  time, which is the one on → if there are two.
+- An action's replay shows both tracks as sailed, the bearings at 0:00 and at my action, and a cross
+  only for a collision. After a wrong action, A switches between mine and a right one taken at the
+  same time, which is the one on → if there are two.
 - A wrong action is a miss for its situation, and for no line under Lights. "Actions" counts those
   answered, and has no weight or star.
 - After a wrong action, its situation keeps its star and weighs at least 3, from watch to watch,
