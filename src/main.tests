@@ -3,7 +3,8 @@ import sockets { FakeSignals }
 import system { FakeDisk, FakeEnv, FakeLog, FakeStdin, FakeStdout }
 import tasks
 import unix { FakeTerminal }
-import ./bridge { Bridge, up }
+import extra/tui
+import ./bridge { Bridge, right, up }
 import ./situations { Situation }
 import ./rounds
 import ./decisions
@@ -55,6 +56,36 @@ test "the lights are letters if the terminal has no color" {
   Stdin.after(1s, "\r")
   Stdin.after(2s, "q")
   expect main() == 0 and Stdout.out.contains("●") == has_color
+}
+
+// What a terminal would show of all that the program has written so far.
+fn screen_now() -> Text {
+  var pane = tui.Pane.new(80, 24, 0)
+  _ = pane.push(Stdout.out)
+  pane.frame(0).text()
+}
+
+test "with no color, C isn't offered, and neither changes nor saves anything" {
+  run_as_written()
+  Env.vars["NO_COLOR"] = "1"
+  Env.arguments = ["--seed", "89"]
+  Stdin.after(1s, "\r")
+  Stdin.after(3s, "c")
+  Stdin.after(5s, "q")
+  (exit_code, _) = tasks.all(
+    () => main(),
+    () => {
+      for _ in 0..2 {
+        _ = tasks.sleep(2s)
+        screen = screen_now()
+        expect screen.cut_text("‾").0.words().filter(word => word is "R" | "G" | "W" | "●") == ["W"]
+        expect screen.contains("W wait a minute  L logbook")
+          and not screen.contains("color letters")
+      }
+    },
+  )
+
+  expect exit_code == 0 and Fs.files.is_empty()
 }
 
 fn saved_rounds() -> Int {
@@ -225,4 +256,22 @@ test "starting afresh is advised just when the file is damaged, whatever else go
 
   expect exit_code == 1 and has_advised_starting_afresh() == (at_end == damaged)
   if at_end == damaged { expect Fs.files[progress_file] == damaged }
+}
+
+test "a save that failed is warned of within a second, and isn't tried again" {
+  run_as_written()
+  write_progress("\{oops")
+  Env.arguments = ["--seed", "89"]
+  Stdin.after(1s, "\ruwwb1{right} ")
+  Stdin.after(3s, "cq")
+  (exit_code, _) = tasks.all(
+    () => main(),
+    () => {
+      _ = tasks.sleep(2s)
+      expect screen_now().contains("Some progress wasn't saved")
+      io.remove("home/.local/state/night-watch/progress.json")
+    },
+  )
+
+  expect exit_code == 1 and storage.load() == Saved { wants_letters: true }
 }

@@ -267,3 +267,37 @@ test "after holding on into a yacht that shows her green, A shows the turn to po
   expect beside_replay(bridge.press("swwb1{up} ")).contains("hold on. → Turn to port. We saw")
   expect bridge.press("a").contains("Right action: turn to port")
 }
+
+// Holds on into a vessel that we're overtaking, and asks for the replay of a right action.
+fn showing_a_right_action() -> Bridge {
+  var bridge = Bridge.new(89)
+  review = bridge.press("uwwb1{up} ")
+  expect beside_replay(review.replace("┃", " ")).contains("→ Turn to port, or turn to starboard.")
+  _ = bridge.press("a")
+  bridge
+}
+
+test "of two right actions, A shows the one on →" {
+  var bridge = showing_a_right_action()
+  expect bridge.press("").contains("Right action: turn to starboard")
+}
+
+test "R starts a right action's replay again, and doesn't go back to mine" {
+  var bridge = showing_a_right_action()
+  start = bridge.press("")
+  bridge.wait(60)
+  expect not bridge.press("").contains("│0:00  ")
+
+  again = bridge.press("r")
+  expect again.contains("│0:00  ") and again.contains("Right action: turn to starboard")
+  expect again == start
+}
+
+test "the help and the logbook lead straight to each other, and Enter back to the same review" {
+  var bridge = showing_a_right_action()
+  review = bridge.press("")
+  help = bridge.press("?")
+  expect help.contains("Lights, from the top down")
+  expect bridge.press("l").contains("Head-on under power") and bridge.press("?") == help
+  expect bridge.press("\r") == review
+}
