@@ -1,7 +1,7 @@
 // The program's state, and what the trainee can do to it. There are no ports here.
 import random { Rng }
 import ./actions { Action }
-import ./passages { Passage }
+import ./decisions { Decision }
 import ./progress { Progress }
 import ./questions { Identity, Question }
 import ./rounds { Grade, Round }
@@ -15,16 +15,6 @@ pub type Page = welcome | on_watch | help | logbook
 pub type App {
   pub page: Page = :welcome,
   pub round: Round,
-  // The trainee's verdict, for as long as they're being asked what to do.
-  pub readonly pending_verdict: Verdict? = none,
-  // The round's grade, once it has one.
-  pub readonly grade: Grade? = none,
-  // How many beats of the run have been shown, for as long as it's being watched.
-  pub run_beat: Size? = none,
-  // How many beats of the replay have been shown.
-  pub replay_beat: Size = 0,
-  // Whether the replay shows a right action in place of the trainee's wrong one.
-  pub shows_right_action: Bool = false,
   pub readonly saved: Saved,
   // The changes to `saved` that haven't been written to its file yet.
   pub unsaved: List<Change> = [],
@@ -58,8 +48,7 @@ pub fn App.toggle_letters(edit self) { @change(:wants_letters(not @saved.wants_l
 
 // The round has counted once, and a miss is both remembered and queued for the file.
 spec fn has_counted(before: App, after: App, given: Grade) -> Bool {
-  after.grade == given
-    and after.pending_verdict is none
+  after.round.stage.grade() == given
     and after.graded_count == before.graded_count + 1
     and after.right_count == before.right_count + (if given.outcome.is_right() { 1 } else { 0 })
     and after.unsaved == before.unsaved + [Change.graded(given.outcome)]
@@ -67,6 +56,13 @@ spec fn has_counted(before: App, after: App, given: Grade) -> Bool {
       or after.saved.progress.of_situation(given.outcome.situation).weight() >= 5)
     and (given.outcome.is_identity_right
       or after.saved.progress.of_sighting(after.round.question.sighting()).weight() >= 5)
+}
+
+spec fn changes_only_the_stage(before: Round, after: Round) -> Bool {
+  identical(after.question, before.question)
+    and after.second == before.second
+    and after.identification == before.identification
+    and after.bearings == before.bearings
 }
 
 // A class of lights is only ever put right, or made rarer, by meeting it and naming her type.
@@ -94,13 +90,16 @@ spec fn marks_only_what_was_shown(before: Progress, after: Progress, question: Q
 // Does nothing if it's too soon for a verdict, or there has already been one. If there's an action
 // to ask for, the round doesn't count yet.
 pub fn App.give_verdict(edit self, verdict: Verdict) {
-  spec is_first = (old @grade) is none and (old @pending_verdict) is none
-  claim if is_first and (old @round).grade(verdict) is some(given) {
-    identical(@round, (old @round).after_verdict())
-      and if @round.decision is none {
+  claim if (old @round.stage) is :watching and (old @round).grade(verdict) is some(given) {
+    changes_only_the_stage(old @round, @round)
+      and @round.second >= 120
+      and identical(@round.stage.decision(), Decision.of(@round.question, @round.second))
+      and if @round.stage.decision() is none {
         has_counted(old self, self, given)
       } else {
-        identical(self, App { ..old self, round: @round, pending_verdict: verdict })
+        @round.stage is :choosing(held, _)
+          and held == verdict
+          and identical(self, App { ..old self, round: @round })
       }
   } else {
     identical(self, old self)
@@ -109,17 +108,15 @@ pub fn App.give_verdict(edit self, verdict: Verdict) {
   claim credits_only_what_was_named(old @saved.progress, @saved.progress, @round)
   claim marks_only_what_was_shown(old @saved.progress, @saved.progress, @round.question)
 
-  if @grade is not none or @pending_verdict is not none { return }
-  grade = @round.grade(verdict) else return
-  @round = @round.after_verdict()
-  if @round.decision is none { @count(grade) } else { @pending_verdict = verdict }
+  @count(@round.give_verdict(verdict) else return)
 }
 
 // Does nothing unless an action is being asked for, and this one is on offer.
 pub fn App.take_action(edit self, action: Action) {
-  claim if (old @pending_verdict) is some(verdict)
-      and (old @round).grade_with_action(verdict, action) is some(given) {
+  claim if (old @round).grade_with_action(action) is some(given) {
     has_counted(old self, self, given)
+      and @round.stage is :running(_, maneuver, _)
+      and identical(maneuver.decision.passage(action), some(maneuver.passage))
   } else {
     identical(self, old self)
   }
@@ -127,14 +124,13 @@ pub fn App.take_action(edit self, action: Action) {
   claim credits_only_what_was_named(old @saved.progress, @saved.progress, @round)
   claim marks_only_what_was_shown(old @saved.progress, @saved.progress, @round.question)
 
-  verdict = @pending_verdict else return
-  @count(@round.grade_with_action(verdict, action) else return)
-  @run_beat = 0
+  @count(@round.take_action(action) else return)
 }
 
 // If the trainee quits at the question of what to do, the round counts on the two answers given.
 pub fn App.end_watch(edit self) {
-  claim if (old @pending_verdict) is some(verdict) and (old @round).grade(verdict) is some(given) {
+  claim if (old @round.stage) is :choosing(verdict, _)
+      and (old @round).grade(verdict) is some(given) {
     has_counted(old self, self, given) and @saved.progress.actions == old @saved.progress.actions
   } else {
     identical(self, old self)
@@ -143,30 +139,18 @@ pub fn App.end_watch(edit self) {
   claim credits_only_what_was_named(old @saved.progress, @saved.progress, @round)
   claim marks_only_what_was_shown(old @saved.progress, @saved.progress, @round.question)
 
-  verdict = @pending_verdict else return
-  @count(@round.grade(verdict) else return)
+  @count(@round.forgo_action() else return)
 }
 
 fn App.count(edit self, grade: Grade) {
   @change(:graded(grade.outcome))
   @graded_count += 1
   if grade.outcome.is_right() { @right_count += 1 }
-  @pending_verdict = none
-  @grade = grade
-  @replay_beat = 0
-  @shows_right_action = false
 }
-
-// What came of the trainee's action, once they've taken one.
-pub fn App.passage(self) -> Passage? { (try @round.decision).passage(try @grade?.action) }
 
 pub fn App.next_round(edit self) {
   // Nothing carries over from the last vessel.
-  claim @grade is none and @round.identification is none and @round.bearings == [0]
-  claim @pending_verdict is none and @run_beat is none
+  claim @round.stage is :watching and @round.identification is none and @round.bearings == [0]
 
   @round = Round.new(@saved.progress.next_question(edit @rng))
-  @pending_verdict = none
-  @grade = none
-  @run_beat = none
 }

@@ -10,7 +10,7 @@ fn play(edit app: App, fluff: Situation) {
   app.round.identify(trainee.identify(clues.colors))
   is_fluffed = Situation.of(app.round.question) == fluff
   app.give_verdict(if is_fluffed { :no_risk } else { trainee.decide(clues) })
-  if app.round.decision is some(decision) { app.take_action(decision.right_actions()[0]) }
+  if app.round.stage is :choosing(_, decision) { app.take_action(decision.right_actions()[0]) }
   app.next_round()
 }
 

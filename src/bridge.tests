@@ -41,7 +41,7 @@ pub fn Bridge.press(edit self, keys: Str) -> Text {
 // the review.
 pub fn Bridge.answer(edit self, keys: Str) -> Text {
   screen = @press(keys)
-  decision = @app.round.decision else return screen
+  :choosing(_, decision) = @app.round.stage else return screen
   index = decision.passages.find_where(passage => decision.is_right(passage.action))
   @press([left, up, right][index else panic("one is right")] + " ")
 }

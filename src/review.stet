@@ -4,62 +4,61 @@ import extra/tui { Run }
 import ./app { App }
 import ./chart { Scene }
 import ./controls { is_pressed, line, offer }
-import ./decisions { Decision }
 import ./explanations
-import ./passages { Passage }
 import ./questions { Question }
-import ./rounds { Grade, Round }
+import ./rounds { Ending, Grade, Maneuver, Round }
 import ./theme
 import ./words
 
 const beat = 100ms
 const replay_beats = 50
 
-pub fn show(edit app: App, grade: Grade) {
+pub fn show(edit app: App, grade: Grade, ending: Ending, beats: Size) {
   ui.row(height: :fill, gap: 1, padding: (1, 0), () => {
-    if app.round.decision is some(decision) and app.passage() is some(mine) {
-      replay_action(app, decision, mine)
-      ui.scroll("explanation", () => explanation_with_action(app, grade, decision, mine))
-    } else {
-      replay(app, "If both hold on", Scene.holding_on(app.round))
-      ui.scroll("explanation", () => explanation(app.round, grade))
-    }
+    replay(app, ending, beats)
+    ui.scroll("explanation", () => match ending {
+      :no_action => explanation(app.round, grade, is_too_late: false)
+      :too_late_to_act => explanation(app.round, grade, is_too_late: true)
+      :acted(maneuver, shows_right_action) =>
+        explanation_with_action(app.round, grade, maneuver, shows_right_action)
+    })
   })
 
-  if app.replay_beat < replay_beats and ui.every("replay", beat) { app.replay_beat += 1 }
-  if is_pressed('r') { app.replay_beat = 0 }
-  if grade.outcome.is_action_right == false and is_pressed('a') {
-    app.shows_right_action = not app.shows_right_action
-    app.replay_beat = 0
-  }
-
+  if beats < replay_beats and ui.every("replay", beat) { app.round.next_beat() }
+  if is_pressed('r') { app.round.restart_replay() }
+  if grade.outcome.is_action_right == false and is_pressed('a') { app.round.switch_replay() }
   if ui.is_pressed(:enter) { app.next_round() }
 }
 
-fn replay(app: App, title: Str, scene: Scene) {
+fn replay(app: App, ending: Ending, beats: Size) {
+  (title, scene) = titled_scene(app.round, ending)
   ui.panel(title, width: :percent(48), border_style: theme.muted, () => {
-    part = F64(app.replay_beat) / F64(replay_beats)
+    part = F64(beats) / F64(replay_beats)
     ui.canvas((edit frame) => chart.draw(edit frame, scene, part, app.marks()))
   })
 }
 
-fn replay_action(app: App, decision: Decision, mine: Passage) {
-  if not app.shows_right_action {
-    return replay(app, "Your action: {mine.action.title}", Scene.as_sailed(mine))
+fn titled_scene(round: Round, ending: Ending) -> (Text, Scene) {
+  :acted(maneuver, shows_right_action) =
+    ending else return ("If both hold on", Scene.holding_on(round))
+
+  (decision, mine) = (maneuver.decision, maneuver.passage)
+  if not shows_right_action {
+    return ("Your action: {mine.action.title}", Scene.as_sailed(mine))
   }
 
   right = decision.passages.last_where(passage => decision.is_right(passage.action))
     else panic("a right action is always on offer")
-  replay(app, "Right action: {right.action.title}", Scene.as_sailed(right))
+  ("Right action: {right.action.title}", Scene.as_sailed(right))
 }
 
-fn explanation(round: Round, grade: Grade) {
+fn explanation(round: Round, grade: Grade, is_too_late: Bool) {
   ui.label("")
   identity_mark(round.question, grade)
   paragraph(explanations.her_lights(round.question))
   ui.label("")
   verdict_mark(round.question, grade)
-  if round.is_too_late_to_act {
+  if is_too_late {
     paragraph(explanations.too_late_to_act(round.second))
     ui.label("")
   }
@@ -68,8 +67,13 @@ fn explanation(round: Round, grade: Grade) {
 }
 
 // The marks come first, so that all three show on the smallest screen.
-fn explanation_with_action(app: App, grade: Grade, decision: Decision, mine: Passage) {
-  round = app.round
+fn explanation_with_action(
+  round: Round,
+  grade: Grade,
+  maneuver: Maneuver,
+  shows_right_action: Bool,
+) {
+  (decision, mine) = (maneuver.decision, maneuver.passage)
   identity_mark(round.question, grade)
   verdict_mark(round.question, grade)
   mark(
@@ -81,10 +85,7 @@ fn explanation_with_action(app: App, grade: Grade, decision: Decision, mine: Pas
   paragraph(explanations.outcome(decision, mine))
   if grade.outcome.is_action_right == false {
     line(
-      offer(
-        "A",
-        if app.shows_right_action { "replay your action" } else { "replay a right action" },
-      )
+      offer("A", if shows_right_action { "replay your action" } else { "replay a right action" })
     )
   }
 

@@ -37,7 +37,8 @@ test "each verdict is marked right or wrong, and a wrong one is corrected" {
   var bridge = Bridge.asking(sample(situation), large)
   screen = bridge.answer("pwwb{key}")
   mark: Text = if key == right_key { "✓ Right." } else { "✗ Wrong. You said: {said}. →" }
-  next = if bridge.app.round.decision is none { "Her bearing" } else { "✓ Right." }
+  has_acted = bridge.app.round.stage is :reviewing(_, :acted(_, _), _)
+  next = if has_acted { "✓ Right." } else { "Her bearing" }
   expect beside_replay(screen).contains("{mark} {truth}. {next}")
   expect screen.contains(if key == right_key { "1 of 1 right" } else { "0 of 1 right" })
 }
@@ -140,7 +141,7 @@ test "all three marks show on the smallest screen, even with wrong answers and a
   var bridge = Bridge.asking(sample(each(Situation.all), each(0..12)), (80, 20))
   bridge.app.warning = "A warning takes a row."
   _ = bridge.press("n{each("ww", "wwww")}b4")
-  decision = bridge.app.round.decision else return
+  :choosing(_, decision) = copy bridge.app.round.stage else return
   choice = each(0..3)
   text = beside_replay(bridge.press("{[left, up, right][choice]} ").replace("┃", " "))
   expect text.count("✓ Right.") + text.count("✗ Wrong.") == 3
@@ -198,14 +199,14 @@ test "the run, the review and both replays tell of an action at the same time" (
 
   // She turns as we act, and her green light becomes red.
   _ = bridge.press(each("", "a"))
-  for beats in 0..=replay_beats {
-    bridge.app.replay_beat = beats
+  for _ in 0..=replay_beats {
     row = bridge.press("").lines().first_where(row => row.contains("We see"))
       else panic("there's a caption")
     [clock, _, "miles", "We", "see", "W", sidelight, ..] =
       row.replace("│", " ").words().list() else panic("{row}")
     expect sidelight == if clock < time { "G" } else { "R" }
     if sidelight == "R" { return }
+    bridge.app.round.next_beat()
   }
 
   panic("the replay never reached {time}")

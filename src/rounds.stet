@@ -1,7 +1,7 @@
-// One vessel, from when her lights are first seen until the trainee's last answer.
+// One vessel, from when her lights are first seen until the trainee leaves her review.
 import ./actions { Action }
 import ./decisions { Decision }
-import ./passages
+import ./passages { Passage }
 import ./progress { Outcome }
 import ./questions { Identity, Question, Second, Sighting, last_second, settling_time }
 import ./rules { Verdict }
@@ -9,41 +9,65 @@ import ./situations { Situation }
 
 pub data Identification { answer: Identity, second: Second }
 
-// What the trainee has to do next.
+// What the trainee has to do next, on the way to a verdict.
 pub type Step = identify | wait | take_bearing | give_verdict
+
+pub data Grade { identification: Identification, verdict: Verdict, outcome: Outcome }
+
+// The choice of action that the trainee had, and what came of the one that they took.
+pub data Maneuver { decision: Decision, passage: Passage }
+
+// A round goes through these in order, and skips the middle two if there's no action to ask for.
+// `beats` is how much of the run, or of the replay, has been shown.
+pub type Stage =
+  | watching
+  | choosing(verdict: Verdict, decision: Decision)
+  | running(grade: Grade, maneuver: Maneuver, beats: Size)
+  | reviewing(grade: Grade, ending: Ending, beats: Size)
+
+// What the review has to tell about the action.
+pub type Ending =
+  | no_action        // There was none to ask for, or the watch ended at the question.
+  | too_late_to_act  // One would have been asked for, had the verdict come at 2:00.
+  | acted(maneuver: Maneuver, shows_right_action: Bool)
+
+pub spec fn Stage.decision(self) -> Decision? {
+  match self {
+    :choosing(_, decision) => decision
+    :running(_, maneuver, _) | :reviewing(_, :acted(maneuver, _), _) => maneuver.decision
+    else => none
+  }
+}
+
+pub spec fn Stage.grade(self) -> Grade? {
+  match self {
+    :watching | :choosing(_, _) => none
+    :running(grade, _, _) | :reviewing(grade, _, _) => grade
+  }
+}
 
 pub type Round {
   pub readonly question: Question,
-  // The choice of action, once a verdict has led to one. The clock is held from then on.
-  pub readonly decision: Decision? = none,
-  // Whether there's no choice of action just because the verdict came after 2:00.
-  pub readonly is_too_late_to_act: Bool = false,
+  pub readonly stage: Stage = :watching,
   pub readonly second: Second = 0,
   // When each bearing was taken. The lookout takes the first, so there's always one to compare
   // with.
   pub readonly bearings: List<Second> = [0],
   pub readonly identification: Identification? = none,
 }
-  claim @decision is none
-    or (@second >= 120 and identical(@decision, Decision.of(@question, @second)))
+  claim @stage.decision() is none
+    or (@second >= 120 and identical(@stage.decision(), Decision.of(@question, @second)))
   claim @bearings.size > 0 and @bearings[0] == 0
   claim every second in @bearings { second <= @bearings[@bearings.size - 1] <= @second }
-
-pub data Grade {
-  identification: Identification,
-  verdict: Verdict,
-  action: Action? = none,
-  outcome: Outcome,
-}
 
 pub fn Round.new(take question: Question) -> Round { Round { question } }
 
 // The clock stops while the vessels are still well apart, so nobody runs out of time.
 pub fn Round.advance(edit self, seconds: Second) {
   // Thinking about the action costs nothing.
-  claim if @decision is not none { @second == old @second }
+  claim if @stage is not :watching { @second == old @second }
 
-  if @decision is none { @second = min(@second + seconds, last_second) }
+  if @stage is :watching { @second = min(@second + seconds, last_second) }
 }
 
 pub fn Round.take_bearing(edit self) {
@@ -115,28 +139,14 @@ pub fn Round.grade(self, verdict: Verdict) -> Grade? {
   Grade { identification, verdict, outcome }
 }
 
-// The round once its verdict is given, with any choice of action as it is at the time on the clock.
-pub fn Round.after_verdict(take self) -> Round {
-  require @second >= settling_time
-
-  claim identical(result.decision, Decision.of(old @question, old @second))
-  claim identical(result.question, old @question) and result.second == old @second
-  claim result.identification == old @identification and result.bearings == old @bearings
-
-  decision = Decision.of(@question, @second)
-  is_too_late_to_act = decision is none and Decision.of(@question, settling_time) is not none
-  Round { ..self, decision, is_too_late_to_act }
-}
-
-// Grades all three answers. Returns none if it's too soon, or this action isn't on offer.
-pub fn Round.grade_with_action(self, verdict: Verdict, action: Action) -> Grade? {
+// Grades all three answers. Returns none unless this action is on offer now.
+pub fn Round.grade_with_action(self, action: Action) -> Grade? {
   // The action is marked by the true verdict, and changes neither of the other marks.
-  claim if @grade(verdict) is some(first_two)
-      and @decision is some(decision)
+  claim if @stage is :choosing(verdict, decision)
+      and @grade(verdict) is some(first_two)
       and decision.passage(action) is not none {
     result == Grade {
       ..first_two,
-      action,
       outcome: Outcome { ..first_two.outcome, is_action_right: decision.is_right(action) },
     }
   } else {
@@ -145,23 +155,72 @@ pub fn Round.grade_with_action(self, verdict: Verdict, action: Action) -> Grade?
 
   // The action that's graded is taken at the time on the clock.
   claim if result is not none {
-    @decision is some(decision) and decision.passage(action)?.tracks.action_second == @second
+    @stage is :choosing(_, decision) and decision.passage(action)?.tracks.action_second == @second
   }
 
   // An action that's marked right, taken at the time on the clock, never brings us within a quarter
   // of a mile of her.
   claim if result?.outcome.is_action_right == true {
-    @decision is some(decision)
+    @stage is :choosing(_, decision)
       and decision.passage(action) is some(passage)
       and passages.tracks_after(@question.encounter, @second, action, passage.her_action)
           .closest_approach().miles
         >= 0.25
   }
 
-  decision = try @decision
+  :choosing(verdict, decision) = @stage else return none
   if decision.passage(action) is none { return none }
   var grade = try @grade(verdict)
-  grade.action = action
   grade.outcome.is_action_right = decision.is_right(action)
   grade
+}
+
+// The next three return the grade if they've just settled it, and it then has to be counted. So
+// they're called through `App`, which does that and has the claims about them.
+
+pub fn Round.give_verdict(edit self, verdict: Verdict) -> Grade? {
+  if @stage is not :watching { return none }
+  grade = try @grade(verdict)
+  if Decision.of(@question, @second) is some(decision) {
+    @stage = :choosing(verdict, decision)
+    return none
+  }
+
+  is_too_late = Decision.of(@question, settling_time) is not none
+  @stage = :reviewing(grade, if is_too_late { :too_late_to_act } else { :no_action }, beats: 0)
+  grade
+}
+
+pub fn Round.take_action(edit self, action: Action) -> Grade? {
+  :choosing(_, decision) = @stage else return none
+  maneuver = Maneuver { decision, passage: try decision.passage(action) }
+  grade = try @grade_with_action(action)
+  @stage = :running(grade, maneuver, beats: 0)
+  grade
+}
+
+pub fn Round.forgo_action(edit self) -> Grade? {
+  :choosing(verdict, _) = @stage else return none
+  grade = try @grade(verdict)
+  @stage = :reviewing(grade, :no_action, beats: 0)
+  grade
+}
+
+pub fn Round.next_beat(edit self) {
+  if edit @stage is :running(_, _, beats) | :reviewing(_, _, beats) { beats += 1 }
+}
+
+pub fn Round.end_run(edit self) {
+  :running(grade, maneuver, _) = @stage else return
+  @stage = :reviewing(grade, :acted(maneuver, shows_right_action: false), beats: 0)
+}
+
+pub fn Round.restart_replay(edit self) {
+  if edit @stage is :reviewing(_, _, beats) { beats = 0 }
+}
+
+// Replays a right action in place of the trainee's, or theirs again.
+pub fn Round.switch_replay(edit self) {
+  :reviewing(grade, :acted(maneuver, shows_right_action), _) = @stage else return
+  @stage = :reviewing(grade, :acted(maneuver, not shows_right_action), beats: 0)
 }

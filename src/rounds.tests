@@ -63,9 +63,9 @@ test "the last identification counts, and is judged by the lights that showed wh
 test "the choice of action is for the time on the clock, which then stays there" {
   var round = ready_round(:known(:power))
   round.advance(85)
-  round = round.after_verdict()
+  _ = round.give_verdict(:both_turn)
   round.advance(1)
-  decision = round.decision else panic("it's asked")
+  :choosing(_, decision) = round.stage else panic("it's asked")
   expect round.second == 205
   expect decision.passages.all(passage => passage.tracks.action_second == 205)
 }

@@ -160,14 +160,18 @@ pub proof fn clues_give_the_verdict(question: Question, second: Second) {
 
 // Whenever an action is graded, it's marked right just if the model trainee would take it, from the
 // true verdict and the lights that are then on the screen.
-pub proof fn lights_give_the_action(round: Round, verdict: Verdict, action: Action) {
+pub proof fn lights_give_the_action(round: Round, action: Action) {
   spec colors = clues(round.question, round.second).colors
-  claim if round.grade_with_action(verdict, action) is some(grade) {
+  claim if round.grade_with_action(action) is some(grade) {
     grade.outcome.is_action_right == would_take(action, round.question.ruling.verdict(), colors)
   }
 
   spec meeting = round.question.meeting(round.second)
   colors_are_read_rightly(meeting.other, meeting.aspect())
+  if round.stage is :choosing(_, decision) {
+    prove decision.verdict == round.question.ruling.verdict()
+    prove decision.seen == actions.Sidelights.of(meeting)
+  }
 }
 
 spec fn true_side(vessel: Vessel, aspect: Offset) -> Side {

@@ -42,18 +42,23 @@ fn page(edit app: App) -> List<Run> {
 }
 
 fn on_watch(edit app: App) -> List<Run> {
-  if app.run_beat is some(beats) and app.passage() is some(passage) {
-    watch.show_run(edit app, passage, beats)
-    offer("Space", "skip")
-  } else if app.grade is some(grade) {
-    review.show(edit app, grade)
-    offer("Enter", "next") + offer("R", "replay") + offer("↑↓", "scroll")
-  } else if app.pending_verdict is not none and app.round.decision is some(decision) {
-    watch.ask_for_action(edit app, decision)
-    offer("←↑→", "choose")
-  } else {
-    watch.show(edit app)
-    offer("B", "bearing") + offer("W", "wait a minute")
+  match app.round.stage {
+    :watching => {
+      watch.show(edit app)
+      offer("B", "bearing") + offer("W", "wait a minute")
+    }
+    :choosing(verdict, decision) => {
+      watch.ask_for_action(edit app, verdict, decision)
+      offer("←↑→", "choose")
+    }
+    :running(_, maneuver, beats) => {
+      watch.show_run(edit app, maneuver.passage, beats)
+      offer("Space", "skip")
+    }
+    :reviewing(grade, ending, beats) => {
+      review.show(edit app, grade, ending, beats)
+      offer("Enter", "next") + offer("R", "replay") + offer("↑↓", "scroll")
+    }
   }
 }
 

@@ -34,7 +34,8 @@ test "a verdict is ignored until it can be known, and then counts once" {
   expect bridge.press("pb1").contains("Watch her until 2:00")
   expect bridge.press("ww1").contains("Press B") and bridge.app.graded_count == 0
   _ = bridge.answer("b1234")
-  expect bridge.app.graded_count == 1 and bridge.app.grade?.verdict == :we_give_way
+  :reviewing(grade, _, _) = bridge.app.round.stage else panic("it has been answered")
+  expect bridge.app.graded_count == 1 and grade.verdict is :we_give_way
   expect bridge.press("\r").contains("What is she?")
 }
 
@@ -75,7 +76,7 @@ test "the replay runs for five seconds, and R starts it again" {
   var bridge = Bridge.new()
   start = bridge.answer("pwwb1")
   bridge.wait(60)
-  expect bridge.app.replay_beat == 50 and bridge.press("") != start
+  expect bridge.app.round.stage is :reviewing(_, _, 50) and bridge.press("") != start
   expect bridge.press("r") == start
 }
 

@@ -59,12 +59,12 @@ pub fn show(edit app: App) {
 }
 
 // The clock is held here, and the first two answers can no longer be changed.
-pub fn ask_for_action(edit app: App, decision: Decision) {
+pub fn ask_for_action(edit app: App, given: Verdict, decision: Decision) {
   ui.canvas((edit frame) => helm.draw(edit frame, app.round, app.marks()))
   ui.column(padding: (1, 0), () => {
     own_vessel(app.round.question.encounter)
     bearing_log(app.round)
-    true_verdict(decision.verdict, app.pending_verdict == decision.verdict)
+    true_verdict(decision.verdict, given == decision.verdict)
     action_choices(edit app, decision)
     ui.label(action_prompt(app.round, decision), style: theme.strong)
   })
@@ -90,11 +90,12 @@ pub fn show_run(edit app: App, passage: Passage, beats: Size) {
   })
 
   if ui.every("run", beat) {
-    app.run_beat = if beats + 1 < seconds.ceil_div(pace) + resting_beats { beats + 1 } else { none }
+    is_over = beats + 1 >= seconds.ceil_div(pace) + resting_beats
+    if is_over { app.round.end_run() } else { app.round.next_beat() }
   }
 
   // The review has no use for this key, so pressing it twice or too late loses nothing.
-  if ui.is_pressed(:char(' ')) { app.run_beat = none }
+  if ui.is_pressed(:char(' ')) { app.round.end_run() }
 }
 
 // Returns the slowest pace at which a run of this many seconds fits.

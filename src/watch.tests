@@ -180,7 +180,8 @@ test "a run is seen to its end, and gives way to the review within ten seconds" 
   var bridge = Bridge.asking(sample(each(Situation.all)))
   _ = bridge.press("p{each("ww", "wwww")}b1")
   choice = each(0..3)
-  passage = (bridge.app.round.decision else return).passages[choice]
+  :choosing(_, decision) = bridge.app.round.stage else return
+  passage = decision.passages[choice]
   var screen = bridge.press([left, up, right][choice]), last = "", tenths = 0
   while not screen.contains("Your action") {
     bridge.session.advance(100ms)
