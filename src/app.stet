@@ -3,7 +3,7 @@ import random { Rng }
 import ./actions { Action }
 import ./decisions { Decision }
 import ./progress { Progress }
-import ./questions { Identity, Question }
+import ./questions { Identity, Question, Sighting }
 import ./rounds { Grade, Round }
 import ./rules { Verdict }
 import ./storage { Change, Saved }
@@ -53,9 +53,9 @@ spec fn has_counted(before: App, after: App, given: Grade) -> Bool {
     and after.right_count == before.right_count + (if given.outcome.is_right() { 1 } else { 0 })
     and after.unsaved == before.unsaved + [Change.graded(given.outcome)]
     and (given.outcome.is_right()
-      or after.saved.progress.of_situation(given.outcome.situation).weight() >= 5)
+      or after.saved.progress.situation_weight(given.outcome.situation) >= 5)
     and (given.outcome.is_identity_right
-      or after.saved.progress.of_sighting(after.round.question.sighting()).weight() >= 5)
+      or after.saved.progress.sighting_weight(after.round.question.sighting()) >= 5)
 }
 
 spec fn changes_only_the_stage(before: Round, after: Round) -> Bool {
@@ -68,8 +68,9 @@ spec fn changes_only_the_stage(before: Round, after: Round) -> Bool {
 // A class of lights is only ever put right, or made rarer, by meeting it and naming her type.
 spec fn credits_only_what_was_named(before: Progress, after: Progress, round: Round) -> Bool {
   every class: Class {
-    (earlier, later) = (before.of_class(class), after.of_class(class))
-    if later.right > earlier.right or later.weight() < earlier.weight() {
+    lights = Sighting.class(class)
+    if after.of_sighting(lights).tally.right > before.of_sighting(lights).tally.right
+        or after.sighting_weight(lights) < before.sighting_weight(lights) {
       class == round.question.encounter.other.class
         and round.identification?.answer == Identity.known(class.kind)
     }
@@ -81,7 +82,7 @@ spec fn marks_only_what_was_shown(before: Progress, after: Progress, question: Q
   is_lone_stern_light = question.lamps(0) == [:stern]
   (is_lone_stern_light or after.lone_stern_light == before.lone_stern_light)
     and every class: Class {
-      if after.of_class(class) != before.of_class(class) {
+      if after.of_sighting(:class(class)) != before.of_sighting(:class(class)) {
         class == question.encounter.other.class and not is_lone_stern_light
       }
     }

@@ -1,6 +1,6 @@
 import ./situations { Situation }
 import ./trainee
-import ./progress
+import ./progress { Record, Tally }
 
 // Plays the round, and gets the verdict wrong if it's in the situation to `fluff`.
 fn play(edit app: App, fluff: Situation) {
@@ -19,13 +19,13 @@ test "a situation that keeps being missed comes back more often in the same watc
   for _ in 0..300 { play(edit app, :overtaken) }
 
   // By chance alone it would be 17 of them, and with the others mastered it's about 100.
-  missed = app.saved.progress.of_situation(:overtaken).missed
+  missed = app.saved.progress.of_situation(:overtaken).tally.missed
   expect missed >= 60 and app.right_count == 300 - missed
 }
 
 test "a watch opens with what was missed on earlier ones more often" {
   var saved = Saved {}
-  saved.progress.situations[:overtaken] = progress.Record { missed: 2, owed: 4 }
+  saved.progress.situations[:overtaken] = Record { tally: Tally { missed: 2 }, owed: 4 }
 
   // By chance alone it would be 11 of them, and by its weight it's about 42.
   openings = List.filled_by(200, seed => Situation.of(App.new(saved, seed).round.question))

@@ -89,7 +89,7 @@ test "with no color, C isn't offered, and neither changes nor saves anything" {
 }
 
 fn saved_rounds() -> Int {
-  storage.load().progress.situations.values().sum(record => record.asked())
+  storage.load().progress.situations.values().sum(record => record.tally.asked())
 }
 
 test "answers and the choice of letters are kept for the next watch, however this one ends" {

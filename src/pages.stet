@@ -3,10 +3,11 @@ import extra/term_ui as ui
 import extra/tui { Run }
 import ./controls { line }
 import ./lights { Color }
-import ./progress { Progress, Record }
+import ./progress { Line, Progress }
+import ./questions { sightings }
 import ./situations { Situation }
 import ./theme { Marks }
-import ./vessels { Class }
+import ./words
 
 const briefing =
   "A vessel is closing, and all you can see is her lights. Say what she is, and take bearings"
@@ -99,18 +100,18 @@ pub fn logbook(progress: Progress) {
     ui.column(width: :fixed(40), () => {
       title("Situations".pad_end(30) + "Right")
       for situation in Situation.all {
-        record = progress.of_situation(situation)
-        entry(situation.title.pad_end(30), record, progress.is_starred(situation))
+        entry(situation.title.pad_end(30), progress.situation_line(situation))
       }
     })
 
     ui.column(width: :fill, () => {
       title("Lights".pad_end(25) + "Right")
-      for class in Class.all { lights_entry(class.title, progress.of_class(class)) }
-      lights_entry("Lone stern light", progress.lone_stern_light)
+      for sighting in sightings {
+        entry(words.sighting(sighting).pad_end(25), progress.sighting_line(sighting))
+      }
+
       ui.label("")
-      actions = Record { right: progress.actions.right, missed: progress.actions.missed }
-      entry("Actions".pad_end(25), actions, is_starred: false)
+      entry("Actions".pad_end(25), progress.actions_line())
       ui.label("")
       ui.text(
         "* Missed lately. It comes up more often until you've put it right.",
@@ -120,10 +121,8 @@ pub fn logbook(progress: Progress) {
   }))
 }
 
-fn lights_entry(name: Str, record: Record) { entry(name.pad_end(25), record, record.owed > 0) }
-
-fn entry(name: Str, record: Record, is_starred: Bool) {
-  if record.asked() == 0 { return ui.label("{name}-", style: theme.muted) }
-  score = "{name}{record.right}/{record.asked()}"
-  if is_starred { ui.label("{score} *", style: theme.strong) } else { ui.label(score) }
+fn entry(name: Str, shown: Line) {
+  if shown.tally.asked() == 0 { return ui.label("{name}-", style: theme.muted) }
+  score = "{name}{shown.tally.right}/{shown.tally.asked()}"
+  if shown.is_starred { ui.label("{score} *", style: theme.strong) } else { ui.label(score) }
 }

@@ -1,12 +1,12 @@
 import json
 import ./bridge { Bridge, after_heading, left, right, up }
 import ./compass { Offset }
-import ./progress { Outcome }
+import ./progress { Outcome, Record, Tally }
 import ./questions { Question }
 import ./rounds { Round }
 import ./samples { sample }
 import ./situations { Situation }
-import ./vessels { Vessel }
+import ./vessels { Class, Vessel }
 import ./storage
 import ./app
 
@@ -103,7 +103,7 @@ test "Unknown for a lone stern light doesn't put right a miss on her other light
     else panic("some show us their sterns")
   class = question.encounter.other.class
   var saved = storage.Saved {}
-  saved.progress.classes[class] = Record { missed: 1, owed: 2 }
+  saved.progress.classes[class] = Record { tally: Tally { missed: 1 }, owed: 2 }
 
   var bridge = Bridge { app: app.App.new(saved, 0), session: ui.Session.new((80, 24)) }
   _ = bridge.press("\r")
@@ -194,7 +194,7 @@ test "a vessel that first showed what she is never counts as a lone stern light"
 
 test "Actions has a line of its own, with no star" {
   var saved = storage.Saved {}
-  saved.progress.actions = progress.Tally { right: 1, missed: 2 }
+  saved.progress.actions = Tally { right: 1, missed: 2 }
   var bridge = Bridge { app: app.App.new(saved, 0), session: ui.Session.new((80, 20)) }
   expect score(bridge.press("l"), "Actions") == "1/3"
 }
@@ -233,7 +233,7 @@ test "rounds that are quit at the question don't live down a wrong action" {
 fn starboard_line(edit bridge: Bridge) -> (Text, Int) {
   line = score(bridge.press("l"), "Crossing, she's to starboard")
   _ = bridge.press("l")
-  (line, bridge.app.saved.progress.weight_of(:crossing_to_starboard))
+  (line, bridge.app.saved.progress.situation_weight(:crossing_to_starboard))
 }
 
 // Puts this vessel in place of the last one, and presses these keys.
@@ -325,7 +325,7 @@ test "a situation is starred while misses are owed, or its last action was wrong
       lightest = if last_action.get(met) == false { 3 } else { 1 }
       weight = max(1 + 2 * count, lightest)
       expect score(logbook, met.title).ends_with("*") == (weight > 1)
-      expect bridge.app.saved.progress.weight_of(met) == weight
+      expect bridge.app.saved.progress.situation_weight(met) == weight
     }
   }
 }

@@ -10,20 +10,24 @@ fn outcome(situation: Situation, class: Class, is_right: Bool) -> Outcome {
   }
 }
 
+fn record(right: Size = 0, missed: Size = 0, owed: Owed = 0) -> Record {
+  Record { tally: Tally { right, missed }, owed }
+}
+
 fn all_mastered() -> Progress {
   var progress = Progress {}
   for situation in Situation.all {
     for class in Class.all { progress.add(outcome(situation, class, true)) }
   }
 
-  progress.lone_stern_light = Record { right: 1 }
+  progress.lone_stern_light = record(right: 1)
   progress
 }
 
-fn Progress.set(edit self, sighting: Sighting, record: Record) {
+fn Progress.set(edit self, sighting: Sighting, to: Record) {
   match sighting {
-    :class(class) => @classes[class] = record
-    :lone_stern_light => @lone_stern_light = record
+    :class(class) => @classes[class] = to
+    :lone_stern_light => @lone_stern_light = to
   }
 }
 
@@ -34,12 +38,12 @@ fn draw(progress: Progress, count: Size) -> List<Question> {
 
 test "two right answers live down a miss" {
   missed = Record {}.after(false)
-  expect Record {}.weight() == 2 and missed.weight() == 5
-  expect missed.after(true).weight() == 3 and missed.after(true).after(true).weight() == 1
+  expect Record {}.base_weight() == 2 and missed.base_weight() == 5
+  expect missed.after(true).base_weight() == 3 and missed.after(true).after(true).base_weight() == 1
 }
 
 test "an answer still counts when the file holds the largest count" {
-  full = Record { right: 1 << 56, missed: 1 << 56, owed: 1 }
+  full = record(right: 1 << 56, missed: 1 << 56, owed: 1)
   expect full.after(true) == Record { ..full, owed: 0 }
   expect full.after(false) == Record { ..full, owed: 3 }
 }
@@ -48,8 +52,8 @@ test "a wrong verdict doesn't count against her lights, and either miss counts a
   var progress = Progress {}
   progress.add(Outcome { ..outcome(:head_on, :ship, true), is_verdict_right: false })
   progress.add(Outcome { ..outcome(:head_on, :ship, true), is_identity_right: false })
-  expect progress.of_situation(:head_on) == Record { missed: 2, owed: 4 }
-  expect progress.of_class(:ship) == Record { right: 1, missed: 1, owed: 2 }
+  expect progress.of_situation(:head_on) == record(missed: 2, owed: 4)
+  expect progress.of_sighting(:class(:ship)) == record(right: 1, missed: 1, owed: 2)
 }
 
 test "a wrong action counts against the situation and under Actions, but not against her lights" {
@@ -62,8 +66,8 @@ test "a wrong action counts against the situation and under Actions, but not aga
   }
 
   expect progress.actions == Tally { right: 1, missed: 1 }
-  expect progress.of_situation(:head_on) == Record { right: 2, missed: 1, owed: 2 }
-  expect progress.of_class(:ship) == Record { right: 3 }
+  expect progress.of_situation(:head_on) == record(right: 2, missed: 1, owed: 2)
+  expect progress.of_sighting(:class(:ship)) == record(right: 3)
 }
 
 test "a missed situation comes up far more often, and the rest still come up" {
@@ -108,7 +112,7 @@ test "a miss on a class brings back the lights that tell what she is, and not he
   class: Class = each(:motor_boat, :ship, :yacht)
   var progress = all_mastered()
   before = draw(progress, 600).map(question => question.sighting())
-  progress.classes[class] = progress.of_class(class).after(false)
+  progress.classes[class] = progress.of_sighting(:class(class)).after(false)
   after = draw(progress, 600).map(question => question.sighting())
   expect after.count(seen => seen == :class(class))
     > before.count(seen => seen == :class(class)) * 5 / 4
@@ -120,7 +124,7 @@ test "lights that are mastered still come up, however badly the rest go" {
   mastered = each(sightings)
   var progress = Progress {}
   for sighting in sightings { progress.set(sighting, Record { owed: 4 }) }
-  progress.set(mastered, Record { right: 1 })
+  progress.set(mastered, record(right: 1))
 
   // A class comes up at least once in 250 rounds on average. A lone stern light is rarer, since
   // only four situations can begin with one.

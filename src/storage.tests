@@ -14,7 +14,7 @@ const miss = Change.graded(Outcome {
   is_verdict_right: false,
 })
 
-fn misses() -> Int { load().progress.of_situation(:head_on).missed }
+fn misses() -> Int { load().progress.of_situation(:head_on).tally.missed }
 
 test "progress reads back as it was saved" (changes: List<Change>) {
   run_as_written()
@@ -22,6 +22,22 @@ test "progress reads back as it was saved" (changes: List<Change>) {
   for change in changes { expected.apply(change) }
   save(changes)
   expect load() == expected
+}
+
+test "the file has a record's three counts side by side, and two for the actions" {
+  var saved = Saved {}
+  saved.progress.add(Outcome {
+    situation: :head_on,
+    sighting: :lone_stern_light,
+    is_identity_right: true,
+    is_verdict_right: true,
+    is_action_right: false,
+  })
+
+  expect json.encode(saved)
+    == `{"progress":{"situations":[["head_on",{"right":0,"missed":1,"owed":2}]],"classes":[],`
+      + `"lone_stern_light":{"right":1,"missed":0,"owed":0},"actions":{"right":0,"missed":1},`
+      + `"wrong_actions":["head_on"]},"wants_letters":false}`
 }
 
 test "progress is kept under XDG_STATE_HOME, or else LOCALAPPDATA, or else HOME" {

@@ -213,5 +213,7 @@ test "a trainee who reads only the smallest screen, with no color, gets every an
   }
 
   expect bridge.app.right_count == 200 and bridge.app.saved.progress.actions.right >= 100
-  expect Situation.all.all(situation => bridge.app.saved.progress.of_situation(situation).right > 0)
+  expect Situation.all.all(
+    situation => bridge.app.saved.progress.of_situation(situation).tally.right > 0
+  )
 }

@@ -2,7 +2,7 @@
 import ./compass { Offset, three_figures }
 import ./motion { Encounter }
 import ./passages { Passage }
-import ./questions { Identity }
+import ./questions { Identity, Sighting }
 import ./rules { Tack }
 
 pub fn minutes_and_seconds(seconds: Int) -> Text { "{seconds / 60}:{(seconds % 60).zero_pad(2)}" }
@@ -36,6 +36,13 @@ pub fn identity(of: Identity) -> Str {
   match of {
     :known(kind) => kind.title
     :unknown => "unknown"
+  }
+}
+
+pub fn sighting(of: Sighting) -> Str {
+  match of {
+    :class(class) => class.title
+    :lone_stern_light => "Lone stern light"
   }
 }
 
