@@ -148,63 +148,78 @@ pub fn Progress.sighting_line(self, sighting: Sighting) -> Line {
 pub fn Progress.actions_line(self) -> Line { Line { tally: @actions } }
 
 pub fn Progress.add(edit self, outcome: Outcome) {
-  // A miss raises the situation's weight to at least 5 and up to 9. It adds no more than two right
-  // answers take off.
-  spec before = (old self).of_situation(outcome.situation).base_weight()
-  claim if outcome.is_right() {
-    @of_situation(outcome.situation).base_weight() == max(before - 2, 1)
+  claim has_marked_situation(old self, self, outcome)
+  claim has_marked_lights(old self, self, outcome)
+  claim has_marked_action(old self, self, outcome)
+
+  @mark_situation(outcome.situation, outcome.is_right())
+  if outcome.sighting is some(sighting) { @mark_lights(sighting, outcome.is_identity_right) }
+  if outcome.is_action_right is some(is_right) { @mark_action(outcome.situation, is_right) }
+}
+
+fn Progress.mark_situation(edit self, situation: Situation, is_right: Bool) {
+  @situations[situation] = @of_situation(situation).after(is_right)
+}
+
+// A miss raises the situation's weight to at least 5 and up to 9. It adds no more than two right
+// answers take off. A wrong action is a miss too.
+spec fn has_marked_situation(before: Progress, after: Progress, outcome: Outcome) -> Bool {
+  earlier = before.of_situation(outcome.situation).base_weight()
+  later = after.of_situation(outcome.situation).base_weight()
+  is_weighed = if outcome.is_right() {
+    later == max(earlier - 2, 1)
   } else {
-    min(max(before + 1, 5), 9) <= @of_situation(outcome.situation).base_weight() <= before + 4
+    min(max(earlier + 1, 5), 9) <= later <= earlier + 4
   }
 
-  claim every other: Situation {
-    if other != outcome.situation { @of_situation(other) == (old self).of_situation(other) }
+  is_weighed and (outcome.is_action_right != false or later >= 5) and every other: Situation {
+    if other != outcome.situation { after.of_situation(other) == before.of_situation(other) }
   }
+}
 
-  // Her lights go by the identification alone.
-  claim every sighting: Sighting {
-    spec earlier = (old self).of_sighting(sighting)
-    if outcome.sighting != sighting {
-      @of_sighting(sighting) == earlier
-    } else if outcome.is_identity_right {
-      @of_sighting(sighting).base_weight() == max(earlier.base_weight() - 2, 1)
-    } else {
-      5 <= @of_sighting(sighting).base_weight() <= earlier.base_weight() + 4
-    }
-  }
-
-  // A wrong action is a miss for its situation, and "Actions" counts only those that were answered.
-  claim if outcome.is_action_right == false { @of_situation(outcome.situation).base_weight() >= 5 }
-  claim @actions == match outcome.is_action_right {
-    some(true) => Tally { ..old @actions, right: one_more(old @actions.right) }
-    some(false) => Tally { ..old @actions, missed: one_more(old @actions.missed) }
-    none => old @actions
-  }
-
-  // A wrong action is outstanding until there's a right one in the same situation.
-  claim every situation: Situation {
-    @wrong_actions.has(situation)
-      == if situation == outcome.situation and outcome.is_action_right is some(is_right) {
-        not is_right
-      } else {
-        (old @wrong_actions).has(situation)
-      }
-  }
-
-  if outcome.is_action_right == true {
-    @actions = @actions.after(true)
-    _ = @wrong_actions.swap_remove(outcome.situation)
-  } else if outcome.is_action_right == false {
-    @actions = @actions.after(false)
-    @wrong_actions.add(outcome.situation)
-  }
-
-  @situations[outcome.situation] = @of_situation(outcome.situation).after(outcome.is_right())
-  sighting = outcome.sighting else return
-  record = @of_sighting(sighting).after(outcome.is_identity_right)
+fn Progress.mark_lights(edit self, sighting: Sighting, is_right: Bool) {
+  record = @of_sighting(sighting).after(is_right)
   match sighting {
     :class(class) => @classes[class] = record
     :lone_stern_light => @lone_stern_light = record
+  }
+}
+
+// Her lights go by the identification alone.
+spec fn has_marked_lights(before: Progress, after: Progress, outcome: Outcome) -> Bool {
+  every sighting: Sighting {
+    (earlier, later) = (before.sighting_weight(sighting), after.sighting_weight(sighting))
+    if outcome.sighting != sighting {
+      after.of_sighting(sighting) == before.of_sighting(sighting)
+    } else if outcome.is_identity_right {
+      later == max(earlier - 2, 1)
+    } else {
+      5 <= later <= earlier + 4
+    }
+  }
+}
+
+fn Progress.mark_action(edit self, situation: Situation, is_right: Bool) {
+  @actions = @actions.after(is_right)
+  if is_right { _ = @wrong_actions.swap_remove(situation) } else { @wrong_actions.add(situation) }
+}
+
+// "Actions" counts only those that were answered. A wrong one is outstanding until there's a right
+// one in the same situation.
+spec fn has_marked_action(before: Progress, after: Progress, outcome: Outcome) -> Bool {
+  tally = match outcome.is_action_right {
+    some(true) => Tally { ..before.actions, right: one_more(before.actions.right) }
+    some(false) => Tally { ..before.actions, missed: one_more(before.actions.missed) }
+    none => before.actions
+  }
+
+  after.actions == tally and every situation: Situation {
+    after.wrong_actions.has(situation)
+      == if situation == outcome.situation and outcome.is_action_right is some(is_right) {
+        not is_right
+      } else {
+        before.wrong_actions.has(situation)
+      }
   }
 }
 
