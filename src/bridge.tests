@@ -1,4 +1,5 @@
 // Runs the whole view with no terminal, for other tests to use.
+import json
 import extra/term_ui as ui
 import extra/tui { Frame }
 import ./app { App }
@@ -11,20 +12,41 @@ import ./view
 pub const left = "\x1b[D"
 pub const up = "\x1b[A"
 pub const right = "\x1b[C"
+pub const arrow_keys = [left, up, right]
+
+pub const scroll_to_end = "\x1b[B".repeat(20)
 
 pub data Bridge { app: App, session: ui.Session }
 
+pub fn Bridge.at_welcome(take app: App, size: (Int, Int) = (80, 20)) -> Bridge {
+  Bridge { app, session: ui.Session.new(size) }
+}
+
 // Goes past the welcome.
-pub fn Bridge.new(seed: Int = 0, size: (Int, Int) = (80, 24)) -> Bridge {
-  var bridge = Bridge { app: App.new(Saved {}, seed), session: ui.Session.new(size) }
+pub fn Bridge.new(
+  seed: Int = 0,
+  size: (Int, Int) = (80, 24),
+  take saved: Saved = Saved {},
+) -> Bridge {
+  var bridge = Bridge.at_welcome(App.new(saved, seed), size)
   _ = bridge.press("\r")
   bridge
 }
 
 pub fn Bridge.asking(take question: Question, size: (Int, Int) = (80, 20)) -> Bridge {
   var bridge = Bridge.new(0, size)
-  bridge.app.round = Round.new(question)
+  bridge.ask(question)
   bridge
+}
+
+// Starts a round with this question, in place of the round that's on the screen.
+pub fn Bridge.ask(edit self, take question: Question) { @app.round = Round.new(question) }
+
+// Quits, and starts again from what would be in the file.
+pub fn Bridge.restart(edit self, seed: Int = 0) {
+  @app.end_watch()
+  @app = App.new(json.decode_saved<Saved>(json.encode(@app.saved)), seed)
+  _ = @press("\r")
 }
 
 pub fn Bridge.render(edit self) -> Frame {
@@ -43,7 +65,7 @@ pub fn Bridge.answer(edit self, keys: Str) -> Text {
   screen = @press(keys)
   :choosing(_, decision) = @app.round.stage else return screen
   index = decision.passages.find_where(passage => decision.is_right(passage.action))
-  @press([left, up, right][index else panic("one is right")] + " ")
+  @press(arrow_keys[index else panic("one is right")] + " ")
 }
 
 pub fn Bridge.wait(edit self, tenths: Int) {
@@ -53,8 +75,10 @@ pub fn Bridge.wait(edit self, tenths: Int) {
   }
 }
 
-// The rest of the line that starts with this heading.
-pub fn after_heading(screen: Str, heading: Str) -> Text {
-  rests = screen.lines().filter_map(row => row.trim().strip_prefix(heading))
-  (rests.first() else panic("no {heading} in {screen}")).trim()
+// Looks up the score on this line of the logbook, such as "1/2 *", and goes back to the helm.
+pub fn Bridge.score(edit self, title: Str) -> Text {
+  logbook = @press("l")
+  _ = @press("l")
+  (_, some(rest)) = logbook.cut_text("{title}  ") else panic("no {title} in {logbook}")
+  rest.cut('\n').0.trim().cut_text("  ").0
 }

@@ -5,6 +5,7 @@ import tasks
 import unix { FakeTerminal }
 import extra/tui
 import ./bridge { Bridge, right, up }
+import ./screens { lights_in_view }
 import ./situations { Situation }
 import ./rounds
 import ./decisions
@@ -78,7 +79,7 @@ test "with no color, C isn't offered, and neither changes nor saves anything" {
       for _ in 0..2 {
         _ = tasks.sleep(2s)
         screen = screen_now()
-        expect screen.cut_text("‾").0.words().filter(word => word is "R" | "G" | "W" | "●") == ["W"]
+        expect lights_in_view(screen) == "W"
         expect screen.contains("W wait a minute  L logbook")
           and not screen.contains("color letters")
       }
@@ -132,10 +133,9 @@ test "however I quit at the question, the round counts on the two answers given"
 
   _ = main()
   expect Stdout.out.contains("Hold on")
-  var bridge = Bridge { app: load(0), session: ui.Session.new((80, 20)) }
-  logbook = bridge.press("l").words().list().join(" ")
-  expect logbook.contains("Crossing, she's to starboard {score} Power")
-  expect logbook.contains("Power, under 50 m 1/1") and logbook.contains("Actions -")
+  var bridge = Bridge.at_welcome(load(0))
+  expect bridge.score("Crossing, she's to starboard") == score
+  expect bridge.score("Power, under 50 m") == "1/1" and bridge.score("Actions") == "-"
 }
 
 fn asks_about_a_motor_boat_to_starboard(round: rounds.Round) -> Bool {
@@ -193,11 +193,10 @@ test "progress from before lone stern lights had a line opens with every count k
       + `"classes":[["motor_boat",{"right":0,"missed":1,"owed":2}]]},"wants_letters":false}`
   )
 
-  var bridge = Bridge { app: load(0), session: ui.Session.new((80, 20)) }
-  logbook = bridge.press("l").words().list().join(" ")
+  var bridge = Bridge.at_welcome(load(0))
   expect bridge.app.warning is none
-  expect logbook.contains("Overtaking under engine 0/1 *")
-  expect logbook.contains("Power, under 50 m 0/1 *") and logbook.contains("Lone stern light -")
+  expect bridge.score("Overtaking under engine") == "0/1 *"
+  expect bridge.score("Power, under 50 m") == "0/1 *" and bridge.score("Lone stern light") == "-"
 }
 
 test "progress from before actions were asked opens with every count kept" {
@@ -208,11 +207,11 @@ test "progress from before actions were asked opens with every count kept" {
       + `"lone_stern_light":{"right":1,"missed":1,"owed":1}},"wants_letters":false}`
   )
 
-  var bridge = Bridge { app: load(0), session: ui.Session.new((80, 20)) }
-  logbook = bridge.press("l").words().list().join(" ")
-  expect bridge.app.warning is none and logbook.contains("Head-on under power 3/4 *")
-  expect logbook.contains("Power, two mastheads 4/4") and logbook.contains("Lone stern light 1/2 *")
-  expect logbook.contains("Actions -")
+  var bridge = Bridge.at_welcome(load(0))
+  expect bridge.app.warning is none and bridge.score("Head-on under power") == "3/4 *"
+  expect bridge.score("Power, two mastheads") == "4/4"
+    and bridge.score("Lone stern light") == "1/2 *"
+  expect bridge.score("Actions") == "-"
 }
 
 fn has_advised_starting_afresh() -> Bool {

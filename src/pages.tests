@@ -1,14 +1,14 @@
 import json
-import ./bridge { Bridge, after_heading, left, right, up }
+import ./app { App }
+import ./bridge { Bridge, left, right, scroll_to_end, up }
 import ./compass { Offset }
 import ./progress { Outcome, Record, Tally }
 import ./questions { Question }
-import ./rounds { Round }
 import ./samples { sample }
+import ./screens { flat }
 import ./situations { Situation }
 import ./vessels { Class, Vessel }
-import ./storage
-import ./app
+import ./storage { Saved }
 
 // The lights that the help puts beside these words.
 fn lights_beside(help: Str, meaning: Str) -> Text {
@@ -37,7 +37,7 @@ test "the help gives each signal the lights that such a vessel really shows" {
 // Nothing can work this text out, so a change to its sense has to be made here too.
 test "the help gives the rules in the order and the sense that they're graded in" {
   var bridge = Bridge.new(0, (80, 40))
-  help = bridge.press("?").words().list().join(" ")
+  help = flat(bridge.press("?"))
   positions = [
     "steady is a change of 1° at most",
     "Rule 13 Whoever comes up from over 22.5° abaft the beam keeps clear",
@@ -53,7 +53,7 @@ test "the help gives the rules in the order and the sense that they're graded in
 test "the help teaches the actions, which can be scrolled to on the smallest screen" {
   var bridge = Bridge.new(0, (80, 20))
   _ = bridge.press("?")
-  help = bridge.press("\x1b[B".repeat(20)).words().list().join(" ")
+  help = flat(bridge.press(scroll_to_end))
   for lesson in [
     "She gives way Hold on (Rule 17). Both turn Turn to starboard (Rule 14).",
     "We give way One sidelight: don't cross ahead. Stop, or turn toward her",
@@ -64,7 +64,7 @@ test "the help teaches the actions, which can be scrolled to on the smallest scr
     "Stop replaces a turn that would end less than 45° from the wind",
     "An action takes effect at the time on the clock. Acting early leaves more room.",
   ] {
-    expect help.replace(" ┃", "").replace(" │", "").contains(lesson)
+    expect help.contains(lesson)
   }
 }
 
@@ -79,7 +79,7 @@ test "the logbook files a misread vessel under her own lights" {
     (:disabled, "Not under command"),
   )
 
-  var saved = storage.Saved {}
+  var saved = Saved {}
   for is_identity_right in [true, true, false] {
     saved.progress.add(Outcome {
       situation: :overtaking,
@@ -89,10 +89,32 @@ test "the logbook files a misread vessel under her own lights" {
     })
   }
 
-  var bridge = Bridge { app: app.App.new(saved, 0), session: ui.Session.new((80, 24)) }
-  screen = bridge.press("l")
-  expect after_heading(screen, "Overtaking under engine").starts_with("2/3 *")
-  expect screen.contains("{title.pad_end(25)}2/3 *") and screen.count("2/3") == 2
+  var bridge = Bridge.new(saved: saved)
+  expect bridge.score("Overtaking under engine") == "2/3 *" and bridge.score(title) == "2/3 *"
+  expect bridge.press("l").count("2/3") == 2
+}
+
+test "the logbook's scores are in two columns" {
+  var saved = Saved {}
+  record = Record { tally: Tally { right: 2, missed: 1 }, owed: 2 }
+  for situation in Situation.all { saved.progress.situations[situation] = record }
+  for class in Class.all { saved.progress.classes[class] = record }
+
+  var bridge = Bridge.new(saved: saved)
+  logbook = bridge.press("l")
+  for situation in Situation.all {
+    expect logbook.contains("\n {situation.title.pad_end(30)}2/3 *")
+  }
+
+  for class in Class.all {
+    expect logbook.contains("2/3 *       {class.title.pad_end(25)}2/3 *")
+  }
+}
+
+// Plays a whole round. If it's left at the question of what to do, a right action is taken.
+fn play(edit bridge: Bridge, question: Question, keys: Str) {
+  bridge.ask(question)
+  _ = bridge.answer(keys)
 }
 
 test "Unknown for a lone stern light doesn't put right a miss on her other lights" {
@@ -102,26 +124,12 @@ test "Unknown for a lone stern light doesn't put right a miss on her other light
   question = questions.first_where(made => made.lamps(240) == [:stern])
     else panic("some show us their sterns")
   class = question.encounter.other.class
-  var saved = storage.Saved {}
+  var saved = Saved {}
   saved.progress.classes[class] = Record { tally: Tally { missed: 1 }, owed: 2 }
 
-  var bridge = Bridge { app: app.App.new(saved, 0), session: ui.Session.new((80, 24)) }
-  _ = bridge.press("\r")
-  for _ in 0..2 {
-    bridge.app.round = Round.new(question)
-    _ = bridge.answer("wwwwub{verdict_key}")
-    _ = bridge.press("\r")
-  }
-
-  logbook = bridge.press("l")
-  expect after_heading(logbook, situation.title).cut_text("  ").0 == "2/2"
-  expect logbook.contains("{class.title.pad_end(25)}0/1 *")
-}
-
-// The score on this line of the logbook, such as "1/2 *".
-fn score(logbook: Str, title: Str) -> Text {
-  (_, some(rest)) = logbook.cut_text("{title}  ") else panic("no {title} in {logbook}")
-  rest.cut('\n').0.trim().cut_text("  ").0
+  var bridge = Bridge.new(saved: saved)
+  for _ in 0..2 { play(edit bridge, question, "wwwwub{verdict_key}") }
+  expect bridge.score(situation.title) == "2/2" and bridge.score(class.title) == "0/1 *"
 }
 
 test "a guess at a lone stern light isn't marked against lights that she never showed" {
@@ -130,9 +138,8 @@ test "a guess at a lone stern light isn't marked against lights that she never s
   expect question.encounter.other.class is :motor_boat and question.lamps(0) == [:stern]
 
   _ = bridge.answer("pwwb1")
-  logbook = bridge.press("l")
-  expect score(logbook, Situation.of(question).title) == "0/1 *"
-  expect score(logbook, "Power, under 50 m") == "-"
+  expect bridge.score(Situation.of(question).title) == "0/1 *"
+  expect bridge.score("Power, under 50 m") == "-"
 }
 
 test "a watch doesn't open with a vessel whose type is gone in a fifth of a second" {
@@ -149,32 +156,23 @@ fn sample_where(situation: Situation, is_wanted: fn(Question) -> Bool) -> Questi
   panic("it never came up")
 }
 
-// Plays a round with these keys, and returns the logbook after it.
-fn logbook_after(edit bridge: Bridge, question: Question, keys: Str) -> Text {
-  bridge.app.round = Round.new(question)
-  _ = bridge.answer(keys)
-  logbook = bridge.press("\rl")
-  _ = bridge.press("l")
-  logbook
-}
-
 test "a lone stern light has a line of its own, which only a right Unknown lives down" {
   astern = sample_where(:overtaking, made => made.encounter.other.class is :motor_boat)
   ahead = sample_where(:head_on, made => made.encounter.other.class is :motor_boat)
   var bridge = Bridge.new(0, (80, 20))
-  var logbook = logbook_after(edit bridge, astern, "pwwb1")
-  expect score(logbook, "Lone stern light") == "0/1 *"
-  expect score(logbook, "Power, under 50 m") == "-"
-  expect score(logbook, "Overtaking under engine") == "0/1 *"
+  play(edit bridge, astern, "pwwb1")
+  expect bridge.score("Lone stern light") == "0/1 *"
+  expect bridge.score("Power, under 50 m") == "-"
+  expect bridge.score("Overtaking under engine") == "0/1 *"
 
-  for _ in 0..2 { logbook = logbook_after(edit bridge, ahead, "pwwb3") }
-  expect score(logbook, "Lone stern light") == "0/1 *"
-  expect score(logbook, "Power, under 50 m") == "2/2"
+  for _ in 0..2 { play(edit bridge, ahead, "pwwb3") }
+  expect bridge.score("Lone stern light") == "0/1 *"
+  expect bridge.score("Power, under 50 m") == "2/2"
 
   for expected in ["1/2 *", "2/3"] {
-    logbook = logbook_after(edit bridge, astern, "uwwb1")
-    expect score(logbook, "Lone stern light") == expected
-    expect score(logbook, "Power, under 50 m") == "2/2"
+    play(edit bridge, astern, "uwwb1")
+    expect bridge.score("Lone stern light") == expected
+    expect bridge.score("Power, under 50 m") == "2/2"
   }
 }
 
@@ -183,28 +181,27 @@ test "a vessel that first showed what she is never counts as a lone stern light"
   yacht =
     sample_where(:clear_of_sail, made => made.lamps(0) == [:port] and made.lamps(240) == [:stern])
   var bridge = Bridge.new()
-  _ = logbook_after(edit bridge, trawler, "uwwb1")
-  var logbook = logbook_after(edit bridge, yacht, "wwwwub4")
-  expect score(logbook, "Trawling") == "0/1 *" and score(logbook, "Clear of sail") == "1/1"
-  expect score(logbook, "Sailing") == "-" and score(logbook, "Lone stern light") == "-"
+  play(edit bridge, trawler, "uwwb1")
+  play(edit bridge, yacht, "wwwwub4")
+  expect bridge.score("Trawling") == "0/1 *" and bridge.score("Clear of sail") == "1/1"
+  expect bridge.score("Sailing") == "-" and bridge.score("Lone stern light") == "-"
 
-  logbook = logbook_after(edit bridge, yacht, "wwwwpb4")
-  expect score(logbook, "Sailing") == "0/1 *" and score(logbook, "Lone stern light") == "-"
+  play(edit bridge, yacht, "wwwwpb4")
+  expect bridge.score("Sailing") == "0/1 *" and bridge.score("Lone stern light") == "-"
 }
 
 test "Actions has a line of its own, with no star" {
-  var saved = storage.Saved {}
+  var saved = Saved {}
   saved.progress.actions = Tally { right: 1, missed: 2 }
-  var bridge = Bridge { app: app.App.new(saved, 0), session: ui.Session.new((80, 20)) }
-  expect score(bridge.press("l"), "Actions") == "1/3"
+  var bridge = Bridge.new(0, (80, 20), saved)
+  expect bridge.score("Actions") == "1/3"
 }
 
 test "a wrong action is a miss for the round and its situation, and for no lights" {
   var bridge = Bridge.asking(samples.from_starboard())
-  logbook = bridge.press("pwwb1{left}l")
-  expect logbook.contains("0 of 1 right") and score(logbook, "Actions") == "0/1"
-  expect score(logbook, "Crossing, she's to starboard") == "0/1 *"
-  expect score(logbook, "Power, under 50 m") == "1/1"
+  expect bridge.press("pwwb1{left}").contains("0 of 1 right") and bridge.score("Actions") == "0/1"
+  expect bridge.score("Crossing, she's to starboard") == "0/1 *"
+  expect bridge.score("Power, under 50 m") == "1/1"
 }
 
 test "a round with no action to ask ends at the verdict, and isn't counted under Actions" {
@@ -213,68 +210,54 @@ test "a round with no action to ask ends at the verdict, and isn't counted under
   var bridge = Bridge.asking(question)
   screen = bridge.press(keys)
   expect screen.contains("If both hold on") and screen.count("✓ Right.") == 2
-  expect screen.contains("1 of 1 right") and score(bridge.press("{left}l"), "Actions") == "-"
+  _ = bridge.press(left)
+  expect screen.contains("1 of 1 right") and bridge.score("Actions") == "-"
 }
 
 test "rounds that are quit at the question don't live down a wrong action" {
   var bridge = Bridge.new(89)
   _ = bridge.press("uwwb1{up}")
   for _ in 0..2 {
-    bridge.app = app.App.new(bridge.app.saved, 148)
-    _ = bridge.press("\ruwwb1")
+    bridge.restart(148)
+    _ = bridge.press("uwwb1")
     bridge.app.end_watch()
   }
 
-  logbook = bridge.press("l")
-  expect score(logbook, "Actions") == "0/1" and score(logbook, "Overtaking under engine") == "2/3 *"
+  expect bridge.score("Actions") == "0/1" and bridge.score("Overtaking under engine") == "2/3 *"
 }
 
 // The score and the weight of "Crossing, she's to starboard".
 fn starboard_line(edit bridge: Bridge) -> (Text, Int) {
-  line = score(bridge.press("l"), "Crossing, she's to starboard")
-  _ = bridge.press("l")
+  line = bridge.score("Crossing, she's to starboard")
   (line, bridge.app.saved.progress.situation_weight(:crossing_to_starboard))
-}
-
-// Puts this vessel in place of the last one, and presses these keys.
-fn meet(edit bridge: Bridge, question: Question, keys: Str) {
-  bridge.app.next_round()
-  bridge.app.round = Round.new(question)
-  _ = bridge.press(keys)
-}
-
-// Quits, and starts again from what would be in the file.
-fn restart(edit bridge: Bridge) {
-  bridge.app.end_watch()
-  bridge.app = app.App.new(json.decode_saved<storage.Saved>(json.encode(bridge.app.saved)), 0)
-  _ = bridge.press("\r")
 }
 
 test "a wrong action keeps its star from watch to watch, until a right one in that situation" {
   var bridge = Bridge.new()
-  meet(edit bridge, samples.from_starboard(), "pwwb1{up}")
+  play(edit bridge, samples.from_starboard(), "pwwb1{up}")
   expect starboard_line(edit bridge) == ("0/1 *", 5)
-  meet(edit bridge, samples.fast_on_the_beam(), "pwwb1")
+  play(edit bridge, samples.fast_on_the_beam(), "pwwb1")
   expect starboard_line(edit bridge) == ("1/2 *", 3)
 
-  restart(edit bridge)
-  meet(edit bridge, samples.from_starboard(), "pwwb1")
-  restart(edit bridge)
+  bridge.restart()
+  bridge.ask(samples.from_starboard())
+  _ = bridge.press("pwwb1")
+  bridge.restart()
   expect starboard_line(edit bridge) == ("2/3 *", 3)
 
-  meet(edit bridge, samples.from_ahead(), "pwwb3{right}")
+  play(edit bridge, samples.from_ahead(), "pwwb3{right}")
   expect starboard_line(edit bridge) == ("2/3 *", 3)
-  meet(edit bridge, samples.from_starboard(), "pwwb1{right}")
-  expect starboard_line(edit bridge) == ("3/4", 1) and score(bridge.press("l"), "Actions") == "2/3"
+  play(edit bridge, samples.from_starboard(), "pwwb1{right}")
+  expect starboard_line(edit bridge) == ("3/4", 1) and bridge.score("Actions") == "2/3"
 }
 
 test "a right action makes up for a wrong one even in a round that's otherwise missed" {
   var bridge = Bridge.new()
-  meet(edit bridge, samples.from_starboard(), "pwwb1{up}")
-  meet(edit bridge, samples.from_starboard(), "swwb1{right}")
+  play(edit bridge, samples.from_starboard(), "pwwb1{up}")
+  play(edit bridge, samples.from_starboard(), "swwb1{right}")
   expect starboard_line(edit bridge) == ("0/2 *", 9)
   for (line, weight) in [("1/3 *", 7), ("2/4 *", 5), ("3/5 *", 3), ("4/6", 1)] {
-    meet(edit bridge, samples.fast_on_the_beam(), "pwwb1")
+    play(edit bridge, samples.fast_on_the_beam(), "pwwb1")
     expect starboard_line(edit bridge) == (line, weight)
   }
 }
@@ -282,16 +265,15 @@ test "a right action makes up for a wrong one even in a round that's otherwise m
 test "two right answers live down a wrong verdict, or a wrong action in older progress" {
   var bridge = Bridge.new()
   if each(true, false) {
-    meet(edit bridge, samples.fast_on_the_beam(), "pwwb2")
+    play(edit bridge, samples.fast_on_the_beam(), "pwwb2")
   } else {
     older = `{"progress":{"situations":[["crossing_to_starboard",{"right":0,"missed":1,"owed":2}]],`
       + `"actions":{"right":0,"missed":1}},"wants_letters":false}`
-    bridge.app = app.App.new(json.decode_saved<storage.Saved>(older), 0)
-    _ = bridge.press("\r")
+    bridge = Bridge.new(saved: json.decode_saved<Saved>(older))
   }
 
   expect starboard_line(edit bridge) == ("0/1 *", 5)
-  for _ in 0..2 { meet(edit bridge, samples.fast_on_the_beam(), "pwwb1") }
+  for _ in 0..2 { play(edit bridge, samples.fast_on_the_beam(), "pwwb1") }
   expect starboard_line(edit bridge) == ("2/3", 1)
 }
 
@@ -302,7 +284,7 @@ type Mistake = identity | verdict
 test "a situation is starred while misses are owed, or its last action was wrong" (
   rounds: List<Played>,
 ) {
-  var saved = storage.Saved {}
+  var saved = Saved {}
   var owed = Map<Situation, Int>(), last_action = Map<Situation, Bool>()
   for round in rounds {
     situation: Situation = if round.is_head_on { :head_on } else { :overtaken }
@@ -318,13 +300,12 @@ test "a situation is starred while misses are owed, or its last action was wrong
     owed[situation] = ((owed.get(situation) else 0) + if is_missed { 2 } else { -1 }).clamp(0, 4)
     if round.is_action_right is some(is_right) { last_action[situation] = is_right }
 
-    var bridge = Bridge { app: app.App.new(saved, 0), session: ui.Session.new((80, 20)) }
-    restart(edit bridge)
-    logbook = bridge.press("l")
+    var bridge = Bridge.at_welcome(App.new(saved, 0))
+    bridge.restart()
     for met, count in owed {
       lightest = if last_action.get(met) == false { 3 } else { 1 }
       weight = max(1 + 2 * count, lightest)
-      expect score(logbook, met.title).ends_with("*") == (weight > 1)
+      expect bridge.score(met.title).ends_with("*") == (weight > 1)
       expect bridge.app.saved.progress.situation_weight(met) == weight
     }
   }

@@ -1,19 +1,13 @@
-import ./bridge { Bridge, after_heading, left, right, up }
+import ./bridge { Bridge, arrow_keys, left, right, scroll_to_end, up }
 import ./motion { ActionSecond }
 import ./samples { meet, sample, vessel }
+import ./screens { after_heading, beside_replay, flat }
 import ./situations { Situation }
 
 const large = (120, 40)
 
 const close = "That's close: a clear pass is half a mile."
 const close_to_a_ship = "That's close: a clear pass is a mile from a ship."
-
-// The text to the right of the replay, as one line.
-fn beside_replay(screen: Str) -> Text {
-  rows = screen.lines()
-    .filter_map(row => row.split_text("│").get(2) else row.cut_text("╯").1 else row.cut_text("╮").1)
-  rows.join(" ").replace("\u{a0}", " ").words().list().join(" ")
-}
 
 test "the review explains this vessel, by the last bearing that was taken" {
   question = sample(each(Situation.all))
@@ -104,7 +98,7 @@ test "the whole explanation can be scrolled to on the smallest screen" {
   question = sample(each(Situation.all))
   var bridge = Bridge.asking(question, (80, 20))
   _ = bridge.answer("uwwb3")
-  text = beside_replay(bridge.press("\x1b[B".repeat(20)).replace("┃", " "))
+  text = beside_replay(bridge.press(scroll_to_end))
   expect text.ends_with(explanations.duty(question))
 }
 
@@ -143,7 +137,7 @@ test "all three marks show on the smallest screen, even with wrong answers and a
   _ = bridge.press("n{each("ww", "wwww")}b4")
   :choosing(_, decision) = copy bridge.app.round.stage else return
   choice = each(0..3)
-  text = beside_replay(bridge.press("{[left, up, right][choice]} ").replace("┃", " "))
+  text = beside_replay(bridge.press("{arrow_keys[choice]} "))
   expect text.count("✓ Right.") + text.count("✗ Wrong.") == 3
   expect text.contains(explanations.outcome(decision, decision.passages[choice]))
   expect text.contains("A replay") != decision.is_right(decision.passages[choice].action)
@@ -165,7 +159,7 @@ test "after a wrong action, A switches the replay to a right one and back, and c
 test "A does nothing after a right action, and doesn't carry over to the next round" {
   var bridge = Bridge.asking(samples.from_starboard())
   _ = bridge.press("pwwb1{left} a\r")
-  bridge.app.round = Round.new(samples.from_starboard())
+  bridge.ask(samples.from_starboard())
   mine = bridge.press("pwwb1{right} ")
   expect mine.contains("Your action: turn to starboard") and not mine.contains("✕")
   expect bridge.press("a") == mine
@@ -174,7 +168,7 @@ test "A does nothing after a right action, and doesn't carry over to the next ro
 test "taking my time isn't a miss" {
   var bridge = Bridge.asking(samples.from_starboard())
   expect bridge.press("pwwwwb1{right} ").contains("1 of 1 right")
-  expect bridge.press("l").words().list().join(" ").contains("Actions 1/1")
+  expect bridge.score("Actions") == "1/1"
 }
 
 test "the action dates from the verdict, and not from the last bearing or my choice" {
@@ -195,7 +189,7 @@ test "the run, the review and both replays tell of an action at the same time" (
   bridge.app.round.advance(at)
   time = words.minutes_and_seconds(at)
   expect after_heading(bridge.press("pb2{right}"), time) == "Watch her lights."
-  expect beside_replay(bridge.press(" ").replace("┃", " ")).contains("With your action at {time},")
+  expect beside_replay(bridge.press(" ")).contains("With your action at {time},")
 
   // She turns as we act, and her green light becomes red.
   _ = bridge.press(each("", "a"))
@@ -203,7 +197,7 @@ test "the run, the review and both replays tell of an action at the same time" (
     row = bridge.press("").lines().first_where(row => row.contains("We see"))
       else panic("there's a caption")
     [clock, _, "miles", "We", "see", "W", sidelight, ..] =
-      row.replace("│", " ").words().list() else panic("{row}")
+      flat(row).words().list() else panic("{row}")
     expect sidelight == if clock < time { "G" } else { "R" }
     if sidelight == "R" { return }
     bridge.app.round.next_beat()
@@ -219,13 +213,14 @@ test "a round that's too late for a safe action says so, and counts on its two a
   expect beside_replay(screen)
     .contains("By 4:00, too little sea room was left to ask for an action.")
   expect screen.contains("1 of 1 right")
-  expect bridge.press("{right}l").words().list().join(" ").contains("Actions -")
+  _ = bridge.press(right)
+  expect bridge.score("Actions") == "-"
 }
 
 test "that it was too late shows on the smallest screen, even with wrong answers and a warning" {
   var bridge = Bridge.asking(samples.close_to_starboard(), (80, 20))
   bridge.app.warning = "A warning takes a row."
-  text = beside_replay(bridge.press("nwwwwb4").replace("┃", " "))
+  text = beside_replay(bridge.press("nwwwwb4"))
   expect text.contains(explanations.too_late_to_act(240))
 }
 
@@ -257,7 +252,7 @@ test "a pass under half a mile as shown, or a mile from a ship, is close, and ke
   )
 
   var bridge = Bridge.asking(question, (80, 20))
-  text = beside_replay(bridge.press("{keys} ").replace("┃", " "))
+  text = beside_replay(bridge.press("{keys} "))
   next: Text = if is_right { explanations.her_lights(question).first_bytes(10) } else { "A replay" }
   expect text.contains("With your action at {told} {next}")
   expect (text.count("✓ Right."), text.count("✗ Wrong.")) == if is_right { (3, 0) } else { (2, 1) }
@@ -273,7 +268,7 @@ test "after holding on into a yacht that shows her green, A shows the turn to po
 fn showing_a_right_action() -> Bridge {
   var bridge = Bridge.new(89)
   review = bridge.press("uwwb1{up} ")
-  expect beside_replay(review.replace("┃", " ")).contains("→ Turn to port, or turn to starboard.")
+  expect beside_replay(review).contains("→ Turn to port, or turn to starboard.")
   _ = bridge.press("a")
   bridge
 }

@@ -1,9 +1,10 @@
 import ./actions { Action }
-import ./bridge { Bridge, after_heading, left, right, up }
+import ./bridge { Bridge, left, right, up }
 import ./compass { Reading }
 import ./lights { Color }
 import ./questions { Identity }
 import ./rules { Verdict }
+import ./screens { after_heading, lights_in_view }
 import ./situations { Situation }
 import ./storage { Saved }
 import ./trainee { Clues }
@@ -90,7 +91,7 @@ test "C turns the lights into letters, and back" {
 }
 
 test "on every screen, a light's letter is in that light's color" {
-  var bridge = Bridge { app: App.new(Saved {}, 1), session: ui.Session.new((80, 24)) }
+  var bridge = Bridge.at_welcome(App.new(Saved {}, 1), (80, 24))
   _ = bridge.press(each("c", "c?", "c\r", "c\rpwwb1"))
   colors = Color.all.map(color => theme.lamp_color(color))
   var seen = List<Color>()
@@ -108,7 +109,7 @@ test "on every screen, a light's letter is in that light's color" {
 }
 
 test "the welcome says that it's a study aid, and offers letters" {
-  var bridge = Bridge { app: App.new(Saved {}, 0), session: ui.Session.new((80, 20)) }
+  var bridge = Bridge.at_welcome(App.new(Saved {}, 0))
   screen = bridge.press("")
   expect screen.contains("This is a study aid") and screen.contains("press C for letters")
   expect screen.contains("Press Enter to begin") and bridge.press("c").contains("G green")
@@ -126,9 +127,8 @@ test "the help and the logbook hold the clock, and lead back to the same vessel"
 test "the logbook marks what was missed" {
   var bridge = Bridge.new(1)
   _ = bridge.answer("swwb2")
-  screen = bridge.press("l").words().list().join(" ")
-  expect screen.contains("Sailing, opposite tacks 0/1 *")
-  expect screen.contains("Sailing, red over green 1/1 ") and screen.contains("Trawling -")
+  expect bridge.score("Sailing, opposite tacks") == "0/1 *"
+  expect bridge.score("Sailing, red over green") == "1/1" and bridge.score("Trawling") == "-"
 }
 
 // The three-figure directions on the line that starts with this heading.
@@ -138,7 +138,7 @@ fn readings(screen: Str, heading: Str) -> List<Reading> {
 }
 
 fn read_clues(screen: Str) -> Clues {
-  sky = screen.cut_text("‾").0
+  sky = lights_in_view(screen)
   ours = readings(screen, "We are")
   bearings = readings(screen, "Bearings")
   own_kind = Kind.all.first_where(kind => screen.contains("{kind.title.upper_ascii()}, heading"))

@@ -1,7 +1,8 @@
 // What the helm screen says in words, against dead reckoning.
-import ./bridge { Bridge, after_heading, left, right, up }
+import ./bridge { Bridge, arrow_keys, left, right, up }
 import ./reckoning { us_to_her }
 import ./samples { sample }
+import ./screens { after_heading, lights_in_view }
 import ./situations { Situation }
 
 test "our type, heading, speed, wind and tack are as they really are" {
@@ -120,10 +121,7 @@ test "the question holds the clock, and the answers before it can't be changed" 
 fn lights_at(edit bridge: Bridge, time: Str) -> Text {
   for _ in 0..100 {
     screen = bridge.press("")
-    if screen.contains("\n {time} ") {
-      return screen.cut_text("‾").0.words().filter(word => word is "R" | "G" | "W").join(" ")
-    }
-
+    if screen.contains("\n {time} ") { return lights_in_view(screen) }
     bridge.wait(1)
   }
 
@@ -182,7 +180,7 @@ test "a run is seen to its end, and gives way to the review within ten seconds" 
   choice = each(0..3)
   :choosing(_, decision) = bridge.app.round.stage else return
   passage = decision.passages[choice]
-  var screen = bridge.press([left, up, right][choice]), last = "", tenths = 0
+  var screen = bridge.press(arrow_keys[choice]), last = "", tenths = 0
   while not screen.contains("Your action") {
     bridge.session.advance(100ms)
     last = replace(edit screen, bridge.press(""))
@@ -235,7 +233,7 @@ test "whichever key skips the run leaves the review alone, however late or often
   delay: u8,
 ) {
   var bridge = Bridge.asking(samples.from_starboard())
-  _ = bridge.press("pwwb1{[left, up, right][choice % 3]}")
+  _ = bridge.press("pwwb1{arrow_keys[choice % 3]}")
   skipping = bridge.session.active_events().filter(event => {
     var trial = copy bridge
     trial.session.send_event(event)
