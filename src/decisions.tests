@@ -1,6 +1,6 @@
 import ./motion { Encounter }
 import ./reckoning { Leg, degrees, her_to_us, us_to_her }
-import ./samples { asked, meet, sample, vessel }
+import ./samples { asked, first_samples, meet, sample, vessel }
 import ./situations { Situation }
 import ./vessels { Vessel }
 
@@ -63,9 +63,8 @@ test "nothing is asked if the right turn would pass too near, or there's no risk
 }
 
 test "nothing is asked if a sidelight comes or goes while we watch" {
-  changing = List
-    .filled_by(600, seed => sample(:overtaken, seed))
-    .filter(question => question.lamps(0) != question.lamps(240))
+  changing =
+    first_samples(:overtaken, 600).filter(question => question.lamps(0) != question.lamps(240))
   expect changing.size >= 3
   for at in [120, 240] {
     expect changing.all(question => Decision.of(question, at) is none)

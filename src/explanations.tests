@@ -1,5 +1,5 @@
 import ./reckoning { degrees, her_to_us, us_to_her }
-import ./samples { asked, meet, sample, vessel }
+import ./samples { asked, first_samples, meet, sample, sample_where, vessel }
 import ./situations { Situation }
 import ./motion { ActionSecond }
 
@@ -48,9 +48,9 @@ test "her tack is worked out from her sidelight" {
 }
 
 test "a lone stern light, and a vessel that's stopped, are explained" {
-  overtaken = List.filled_by(12, seed => her_lights(sample(:overtaking, seed)))
+  overtaken = first_samples(:overtaking, 12).map(question => her_lights(question))
   expect overtaken.any(text => text.starts_with("A lone stern light could be power or sail."))
-  disabled = List.filled_by(12, seed => her_lights(sample(:meeting_disabled, seed)))
+  disabled = first_samples(:meeting_disabled, 12).map(question => her_lights(question))
   expect disabled.all(text => text.starts_with("Red over red"))
   expect disabled.any(text => text.ends_with("she wasn't making way."))
 }
@@ -163,9 +163,7 @@ test "a vessel that's fishing is told when she has to keep clear" {
     (:meeting_disabled, "fishing keeps clear, so far as possible, of one that's not under command"),
   )
 
-  questions = List.filled_by(60, seed => sample(situation, seed))
-  fishing = questions.first_where(question => question.encounter.own.kind() is :fishing)
-    else panic("we're sometimes fishing")
+  fishing = sample_where(situation, question => question.encounter.own.kind() is :fishing)
   expect duty(fishing).contains(reminder)
 }
 

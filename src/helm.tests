@@ -1,9 +1,8 @@
 import ./decisions { Decision }
-import ./motion { ActionSecond }
-import ./motion { Encounter, Vector }
+import ./motion { ActionSecond, Encounter, Vector }
 import ./questions { Question }
 import ./reckoning { degrees, us_to_her }
-import ./samples { sample }
+import ./samples { first_samples, sample }
 import ./situations { Situation }
 import ./vessels { Vessel }
 
@@ -62,7 +61,7 @@ test "a lone light on a steady bearing stays under the pointer as she closes" {
 }
 
 test "her lights change on the screen at the second that they change at sea" {
-  passes = List.filled_by(40, seed => sample(:clear_of_power, seed))
+  passes = first_samples(:clear_of_power, 40)
   changing = passes.filter(pass => pass.lamps(0) != pass.lamps(240))
   var round = Round.new(changing[each(0..5)])
   for second in 0..=240 {

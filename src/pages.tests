@@ -4,7 +4,7 @@ import ./bridge { Bridge, left, right, scroll_to_end, up }
 import ./compass { Offset }
 import ./progress { Outcome, Record, Tally }
 import ./questions { Question }
-import ./samples { sample }
+import ./samples { sample, sample_where }
 import ./screens { flat }
 import ./situations { Situation }
 import ./vessels { Class, Vessel }
@@ -120,9 +120,7 @@ fn play(edit bridge: Bridge, question: Question, keys: Str) {
 test "Unknown for a lone stern light doesn't put right a miss on her other lights" {
   // She shows it from the start as we overtake her, or only once she has passed.
   (situation, verdict_key): (Situation, Str) = each((:overtaking, "1"), (:clear_of_power, "4"))
-  questions = List.filled_by(40, seed => sample(situation, seed))
-  question = questions.first_where(made => made.lamps(240) == [:stern])
-    else panic("some show us their sterns")
+  question = sample_where(situation, made => made.lamps(240) == [:stern])
   class = question.encounter.other.class
   var saved = Saved {}
   saved.progress.classes[class] = Record { tally: Tally { missed: 1 }, owed: 2 }
@@ -145,15 +143,6 @@ test "a guess at a lone stern light isn't marked against lights that she never s
 test "a watch doesn't open with a vessel whose type is gone in a fifth of a second" {
   question = Bridge.new(2401).app.round.question
   expect question.lamps(2) != [:stern] or question.lamps(0) == [:stern]
-}
-
-fn sample_where(situation: Situation, is_wanted: fn(Question) -> Bool) -> Question {
-  for seed in 0..500 {
-    question = sample(situation, seed)
-    if is_wanted(question) { return question }
-  }
-
-  panic("it never came up")
 }
 
 test "a lone stern light has a line of its own, which only a right Unknown lives down" {

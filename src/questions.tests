@@ -1,9 +1,6 @@
 import ./motion { Vector }
+import ./samples { vessel }
 import ./vessels { Class }
-
-fn vessel(class: Class, degrees: Int, knots: u8) -> Vessel {
-  Vessel { class, heading: compass.direction(degrees * 10), knots }
-}
 
 // Places her so that, after ten minutes, she's `miles_north` of us. The wind is from the north.
 fn encounter(own: Vessel, other: Vessel, miles_north: F64 = 0.0) -> Encounter {
@@ -16,24 +13,24 @@ fn ruling(own: Vessel, other: Vessel, miles_north: F64 = 0.0) -> Ruling? {
   Question.of(encounter(own, other, miles_north))?.ruling
 }
 
-const eastbound = vessel(:motor_boat, 90, 5)
+const eastbound = vessel(90, 5)
 
 test "the ruling follows from how near they pass, and a near miss is thrown out" {
-  expect ruling(eastbound, vessel(:motor_boat, 270, 5)) == :both_turn
-  expect ruling(eastbound, vessel(:motor_boat, 270, 5), 0.3) is none
-  expect ruling(eastbound, vessel(:motor_boat, 270, 5), 0.8) == :no_risk
+  expect ruling(eastbound, vessel(270, 5)) == :both_turn
+  expect ruling(eastbound, vessel(270, 5), 0.3) is none
+  expect ruling(eastbound, vessel(270, 5), 0.8) == :no_risk
 }
 
 test "a ship has to pass a mile off" {
-  expect ruling(eastbound, vessel(:ship, 270, 5), 0.8) is none
-  expect ruling(eastbound, vessel(:ship, 270, 5), 1.05) == :no_risk
+  expect ruling(eastbound, vessel(270, 5, :ship), 0.8) is none
+  expect ruling(eastbound, vessel(270, 5, :ship), 1.05) == :no_risk
 }
 
 // She starts this many miles ahead of us and to port, and heads the other way. The two close by two
 // thirds of a mile in the four minutes.
 fn ruling_from(class: Class, ahead: F64, to_port: F64 = 0.0) -> Ruling? {
   start = Vector { east: ahead, north: to_port }
-  Question.of(Encounter { own: eastbound, other: vessel(class, 270, 5), wind: 0, start })?.ruling
+  Question.of(Encounter { own: eastbound, other: vessel(270, 5, class), wind: 0, start })?.ruling
 }
 
 test "a collision is within 0.03 miles, and a clear pass is half a mile off, or one for a ship" {
@@ -54,34 +51,34 @@ test "she stays between a quarter of a mile and 2 miles off" {
 }
 
 test "between head-on and crossing is thrown out" {
-  expect ruling(eastbound, vessel(:motor_boat, each(250, 260, 280, 290), 5)) is none
-  expect ruling(eastbound, vessel(:motor_boat, 310, 5)) == :we_give_way(:crossing)
+  expect ruling(eastbound, vessel(each(250, 260, 280, 290), 5)) is none
+  expect ruling(eastbound, vessel(310, 5)) == :we_give_way(:crossing)
 }
 
 test "between crossing and overtaking is thrown out" {
-  expect ruling(eastbound, vessel(:ship, 60, 12)) == :she_gives_way(:overtaking)
-  expect ruling(eastbound, vessel(:ship, 45, 12)) is none
-  expect ruling(eastbound, vessel(:ship, 25, 12)) == :we_give_way(:crossing)
+  expect ruling(eastbound, vessel(60, 12, :ship)) == :she_gives_way(:overtaking)
+  expect ruling(eastbound, vessel(45, 12, :ship)) is none
+  expect ruling(eastbound, vessel(25, 12, :ship)) == :we_give_way(:crossing)
 }
 
 test "a vessel that's out of sight, or that's drawing away, is thrown out" {
-  expect ruling(eastbound, vessel(:ship, 270, 15)) is none
-  closing = encounter(eastbound, vessel(:motor_boat, 270, 5))
+  expect ruling(eastbound, vessel(270, 15, :ship)) is none
+  closing = encounter(eastbound, vessel(270, 5))
   expect Question.of(Encounter { ..closing, start: closing.start.times(-0.3) }) is none
 }
 
 test "a yacht that's head to wind or on a dead run is thrown out" {
-  expect ruling(eastbound, vessel(:yacht, each(10, 180), 5)) is none
-  expect ruling(eastbound, vessel(:yacht, 300, 5)) == :we_give_way(:less_hampered)
+  expect ruling(eastbound, vessel(each(10, 180), 5, :yacht)) is none
+  expect ruling(eastbound, vessel(300, 5, :yacht)) == :we_give_way(:less_hampered)
 }
 
 test "a yacht whose lights don't give her tack away is thrown out" {
-  expect ruling(vessel(:yacht, 45, 5), vessel(:yacht, 315, 5)) == :we_give_way(:port_tack)
-  expect ruling(vessel(:yacht, 45, 5), vessel(:yacht, 200, 5)) is none
+  expect ruling(vessel(45, 5, :yacht), vessel(315, 5, :yacht)) == :we_give_way(:port_tack)
+  expect ruling(vessel(45, 5, :yacht), vessel(200, 5, :yacht)) is none
 }
 
 test "a lone stern light can't be identified, even by a lucky guess" {
-  overtaking = encounter(vessel(:yacht, 90, 8), vessel(:motor_boat, 90, 4))
+  overtaking = encounter(vessel(90, 8, :yacht), vessel(90, 4))
   question = Question.of(overtaking) else panic("it's fair")
   expect question.ruling == :we_give_way(:overtaking)
   expect question.accepts(:unknown, 0) and not question.accepts(:known(:power), 0)
@@ -90,8 +87,8 @@ test "a lone stern light can't be identified, even by a lucky guess" {
 // She crosses well ahead of us, and turns her stern to us the sooner the less her heading is.
 fn drawing_ahead(heading: Int) -> Question? {
   Question.of(Encounter {
-    own: vessel(:motor_boat, 0, 10),
-    other: vessel(:motor_boat, heading, 8),
+    own: vessel(0, 10),
+    other: vessel(heading, 8),
     wind: 0,
     start: Vector.toward(3500, 1.2),
   })
@@ -109,8 +106,8 @@ test "she's asked about if she shows her type until after 1:00, or never shows i
 
 test "a vessel that has turned her stern to us can be remembered or called unknown" {
   passing = Encounter {
-    own: vessel(:motor_boat, 0, 5),
-    other: vessel(:motor_boat, 270, 14),
+    own: vessel(0, 5),
+    other: vessel(270, 14),
     wind: 0,
     start: Vector { east: 0.3, north: 1.0 },
   }

@@ -1,6 +1,6 @@
 import ./bridge { Bridge, arrow_keys, left, right, scroll_to_end, up }
 import ./motion { ActionSecond }
-import ./samples { meet, sample, vessel }
+import ./samples { meet, sample, sample_where, vessel }
 import ./screens { after_heading, beside_replay, flat }
 import ./situations { Situation }
 
@@ -59,9 +59,7 @@ test "each identification is marked right or wrong, and a wrong one is corrected
 }
 
 test "a lucky guess at a lone stern light is corrected to unknown" {
-  overtaken = List.filled_by(40, seed => sample(:overtaking, seed))
-  question = overtaken.first_where(made => made.encounter.other.class is :yacht)
-    else panic("we sometimes overtake a yacht")
+  question = sample_where(:overtaking, made => made.encounter.other.class is :yacht)
   (key, mark) = each(("u", "✓ Right."), ("s", "✗ Wrong. You said: sailing. →"))
   var bridge = Bridge.asking(question, large)
   text = beside_replay(bridge.answer("{key}wwb1"))
@@ -69,10 +67,7 @@ test "a lucky guess at a lone stern light is corrected to unknown" {
 }
 
 test "once she has turned her stern to us, Unknown is right, but we did see what she is" {
-  passes = List.filled_by(40, seed => sample(:clear_of_power, seed))
-  question = passes.first_where(pass => pass.lamps(0).size > 1 and pass.lamps(240) == [:stern])
-    else panic("some turn their sterns to us")
-  var bridge = Bridge.asking(question, large)
+  var bridge = Bridge.asking(samples.turning_her_stern(), large)
   expect beside_replay(bridge.press("wwwwub4")).starts_with(
     "✓ Right. Her stern light doesn't tell, but she had shown that she's power-driven."
   )

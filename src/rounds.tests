@@ -44,10 +44,7 @@ test "the clock stops at four minutes, and a bearing there is logged once" {
 }
 
 test "the last identification counts, and is judged by the lights that showed when it was given" {
-  passes = List.filled_by(40, seed => sample(:clear_of_power, seed))
-  question = passes.first_where(pass => pass.lamps(0).size > 1 and pass.lamps(240) == [:stern])
-    else panic("some turn their sterns to us")
-  var round = Round.new(question)
+  var round = Round.new(samples.turning_her_stern())
   round.identify(:unknown)
   round.advance(240)
   round.take_bearing()

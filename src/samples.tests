@@ -12,6 +12,26 @@ pub fn sample(situation: Situation, seed: Int = 0) -> Question {
   situations.make_question(situation, edit rng)
 }
 
+// The samples from the first few seeds.
+pub fn first_samples(situation: Situation, count: Size) -> List<Question> {
+  List.filled_by(count, seed => sample(situation, seed))
+}
+
+// The first sample that's wanted, which has to be among the first 40.
+pub fn sample_where(situation: Situation, is_wanted: fn(Question) -> Bool) -> Question {
+  for seed in 0..40 {
+    question = sample(situation, seed)
+    if is_wanted(question) { return question }
+  }
+
+  panic("it never came up")
+}
+
+// She shows that she's power-driven at 0:00, and only her stern light by 4:00.
+pub fn turning_her_stern() -> Question {
+  sample_where(:clear_of_power, pass => pass.lamps(0).size > 1 and pass.lamps(240) == [:stern])
+}
+
 pub fn asked(question: Question, at: ActionSecond = 120) -> Decision {
   Decision.of(question, at) else panic("it isn't asked")
 }

@@ -1,7 +1,7 @@
 import ./lights { Lamp }
 import ./questions { last_second }
 import ./reckoning { degrees, her_to_us, us_to_her }
-import ./samples { sample }
+import ./samples { first_samples, sample }
 import ./trainee
 
 // Rule 21 by vectors, with none of the program's angles. Returns none within 0.1° of an arc's end.
@@ -104,34 +104,33 @@ test "the model trainee answers the questions that are really made" {
 
 test "both answers come up for each rule between sailing vessels" {
   situation: Situation = each(:opposite_tacks, :same_tack)
-  verdicts = List.filled_by(12, seed => sample(situation, seed).ruling.verdict())
+  verdicts = first_samples(situation, 12).map(made => made.ruling.verdict())
   expect verdicts.has(:we_give_way) and verdicts.has(:she_gives_way)
 }
 
 test "in some passes, her lights change as she goes by" {
-  passes = List.filled_by(40, seed => sample(:clear_of_power, seed))
+  passes = first_samples(:clear_of_power, 40)
   expect passes.count(question => question.lamps(0) != question.lamps(last_second)) >= 5
 }
 
 test "when sail overtakes, the other vessel is often power-driven" {
-  ahead = List.filled_by(141, seed => sample(:overtaking_under_sail, seed).encounter.other)
+  ahead = first_samples(:overtaking_under_sail, 141).map(made => made.encounter.other)
   expect 3 * ahead.count(vessel => vessel.kind() is :power) >= 141
 
-  ours = List.filled_by(149, seed => sample(:overtaken_by_sail, seed).encounter.own)
+  ours = first_samples(:overtaken_by_sail, 149).map(made => made.encounter.own)
   expect 3 * ours.count(vessel => vessel.kind() is :power) >= 149
 }
 
 test "on the same tack, always giving way isn't nearly always right" {
-  verdicts = List.filled_by(123, seed => sample(:same_tack, seed).ruling.verdict())
+  verdicts = first_samples(:same_tack, 123).map(made => made.ruling.verdict())
   expect 50 <= verdicts.count(verdict => verdict is :we_give_way) <= 73
 }
 
 test "each class makes every speed in its range, and no other" {
   var seen = Map<Class, Set<Int>>()
   for situation in Situation.all {
-    for seed in 0..40 {
-      encounter = sample(situation, seed).encounter
-      for vessel in [encounter.own, encounter.other] {
+    for question in first_samples(situation, 40) {
+      for vessel in [question.encounter.own, question.encounter.other] {
         seen.get_or_insert(vessel.class, Set()).add(Int(vessel.knots))
       }
     }
