@@ -4,12 +4,17 @@ import ./motion { ActionSecond }
 import ./questions { Question }
 import ./reckoning { Leg, degrees, her_to_us, us_to_her }
 import ./samples { sample }
+import ./screens { Cell, cells_where }
 import ./situations { Situation }
 
-fn drawn(round: Round, part: F64, size: (Int, Int) = (36, 16)) -> Text {
+fn frame_of(scene: Scene, part: F64, size: (Int, Int), marks: Marks = :letters) -> Frame {
   var frame = Frame.new(size)
-  draw(edit frame, Scene.holding_on(round), part, :letters)
-  frame.text()
+  draw(edit frame, scene, part, marks)
+  frame
+}
+
+fn drawn(round: Round, part: F64, size: (Int, Int) = (36, 16)) -> Text {
+  frame_of(Scene.holding_on(round), part, size).text()
 }
 
 fn row_of(chart: Str, name: Str) -> Int {
@@ -32,26 +37,46 @@ test "a cross marks where they would collide, and only then" {
   expect not drawn(Round.new(sample(:clear_of_power)), 1.0).contains("✕")
 }
 
-// What's between the captions on the smallest chart, when the verdict came at this second.
-fn smallest(question: Question, second: Second, part: F64) -> Text {
+// The round when its last bearing has just been taken, at this second.
+fn round_at(question: Question, second: Second) -> Round {
   var round = Round.new(question)
   round.advance(second)
   round.take_bearing()
-  drawn(round, part, (34, 15)).lines()[1..14].join("\n")
+  round
+}
+
+// What's between the captions on the smallest chart.
+fn smallest(scene: Scene, part: F64) -> Text {
+  frame_of(scene, part, (34, 15)).text().lines()[1..14].join("\n")
+}
+
+fn smallest_at_end(question: Question, last_bearing: Second) -> Text {
+  smallest(Scene.holding_on(round_at(question, last_bearing)), 1.0)
 }
 
 test "the cross isn't hidden by her name, or by a vessel that's stopped" {
   question = each(sample(:overtaking, 0), sample(:meeting_fishing, 10))
-  expect smallest(question, 120, 1.0).contains("✕")
+  expect smallest_at_end(question, 120).contains("✕")
 }
 
 test "our vessel doesn't hide the letter of her red arc" {
-  expect smallest(sample(:crossing_to_starboard, 55), 240, 1.0).replace("HER", "").contains("R")
+  expect smallest_at_end(sample(:crossing_to_starboard, 55), 240).replace("HER", "").contains("R")
 }
 
 test "her arrow doesn't hide ours" {
-  chart = smallest(sample(:overtaken, 10159), 240, 1.0)
+  chart = smallest_at_end(sample(:overtaken, 10159), 240)
   expect arrows.sum(arrow => chart.count(arrow)) == 2
+}
+
+// Expects both vessels, their names, any cross, and the letters of her arcs if she's making way.
+fn expect_nothing_hidden(chart: Str, question: Question, has_cross: Bool) {
+  expect arrows.sum(arrow => chart.count(arrow)) + chart.count("•") == 2
+  expect chart.count("US") == 1 and chart.count("HER") == 1
+  expect chart.count("✕") == if has_cross { 1 } else { 0 }
+  is_making_way = question.encounter.other.knots > 0
+  for color in Color.all {
+    expect chart.replace("HER", "").count(color.letter) == if is_making_way { 1 } else { 0 }
+  }
 }
 
 test "at any moment, the smallest chart has both vessels, their names, the cross and the letters" (
@@ -59,15 +84,10 @@ test "at any moment, the smallest chart has both vessels, their names, the cross
   last_bearing: Second,
 ) {
   question = sample(each(Situation.all), seed)
-  is_making_way = question.encounter.other.knots > 0
+  scene = Scene.holding_on(round_at(question, last_bearing))
   for tenths in 0..=10 {
-    chart = smallest(question, last_bearing, F64(tenths) / 10.0)
-    expect arrows.sum(arrow => chart.count(arrow)) + chart.count("•") == 2
-    expect chart.count("US") == 1 and chart.count("HER") == 1
-    expect chart.count("✕") == if question.ruling is :no_risk { 0 } else { 1 }
-    for color in Color.all {
-      expect chart.replace("HER", "").count(color.letter) == if is_making_way { 1 } else { 0 }
-    }
+    chart = smallest(scene, F64(tenths) / 10.0)
+    expect_nothing_hidden(chart, question, has_cross: question.ruling is not :no_risk)
   }
 }
 
@@ -78,7 +98,6 @@ test "the caption gives the lights that we saw" {
 }
 
 // The tests below read a large chart as a trainee would, and compare it with dead reckoning.
-data Cell { column: Int, row: Int, char: Char, style: Style }
 
 // The captions are the top row and the bottom one, and `cells` has what's between them.
 data Replay { top: Text, bottom: Text, cells: List<Cell> }
@@ -88,18 +107,8 @@ fn Replay.of(round: Round, part: F64, marks: Marks = :dots) -> Replay {
 }
 
 fn Replay.showing(scene: Scene, part: F64, marks: Marks = :dots) -> Replay {
-  var frame = Frame.new((100, 50)), cells = List<Cell>()
-  draw(edit frame, scene, part, marks)
-  for row, runs in frame.runs() {
-    var column = 0
-    for run in runs {
-      for char in run.text.chars {
-        if char != ' ' and 0 < row < 49 { cells.push(Cell { column, row, char, style: run.style }) }
-        column += 1
-      }
-    }
-  }
-
+  frame = frame_of(scene, part, (100, 50), marks)
+  cells = cells_where(frame, char => char != ' ').filter(cell => 0 < cell.row < 49)
   lines = frame.text().lines()
   Replay { top: lines[0], bottom: lines[49], cells }
 }
@@ -148,12 +157,7 @@ fn is_nearest_arrow(arrow: Char, bearing: F64) -> Bool {
 }
 
 // The verdict came at 2:00.
-fn any_round() -> Round {
-  var round = Round.new(sample(each(Situation.all), each(0..3)))
-  round.advance(120)
-  round.take_bearing()
-  round
-}
+fn any_round() -> Round { round_at(sample(each(Situation.all), each(0..3)), 120) }
 
 test "she's drawn on her true bearing from us, and the caption has her range" {
   round = any_round()
@@ -295,16 +299,8 @@ test "at any moment of a run, the smallest chart has everything, and a cross onl
   decision = Decision.of(question, at) else return
   for passage in decision.passages {
     for part in [0.0, 0.3, 0.6, 0.9, 1.0] {
-      var frame = Frame.new((34, 15))
-      draw(edit frame, Scene.as_sailed(passage), part, :letters)
-      chart = frame.text().lines()[1..14].join("\n")
-      expect arrows.sum(arrow => chart.count(arrow)) + chart.count("•") == 2
-      expect chart.count("US") == 1 and chart.count("HER") == 1
-      expect chart.count("✕") == if passage.approach.miles <= 0.03 { 1 } else { 0 }
-      for color in Color.all {
-        expect chart.replace("HER", "").count(color.letter)
-          == min(question.encounter.other.knots, 1)
-      }
+      chart = smallest(Scene.as_sailed(passage), part)
+      expect_nothing_hidden(chart, question, has_cross: passage.approach.miles <= 0.03)
     }
   }
 }

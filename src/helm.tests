@@ -3,10 +3,9 @@ import ./motion { ActionSecond, Encounter, Vector }
 import ./questions { Question }
 import ./reckoning { degrees, us_to_her }
 import ./samples { first_samples, sample }
+import ./screens { Cell, cells_where }
 import ./situations { Situation }
 import ./vessels { Vessel }
-
-data Spot { column: Int, row: Int, color: Color }
 
 fn drawn(round: Round, size: (Int, Int)) -> Frame {
   var frame = Frame.new(size)
@@ -15,27 +14,14 @@ fn drawn(round: Round, size: (Int, Int)) -> Frame {
 }
 
 // The lights on the screen, from the top down and then from left to right.
-fn spots(frame: Frame) -> List<Spot> {
-  var found = List<Spot>()
-  for row, runs in frame.runs() {
-    var column = 0
-    for run in runs {
-      for char in run.text.chars {
-        if char == '●' { found.push(Spot { column, row, color: run.style.color }) }
-        column += 1
-      }
-    }
-  }
-
-  found
-}
+fn spots(frame: Frame) -> List<Cell> { cells_where(frame, char => char == '●') }
 
 test "every visible light is drawn in its color and its order, and nothing else is" {
   var round = Round.new(sample(each(Situation.all), each(0..3)))
   size = each((80, 12), (80, 13), (200, 13), (80, 60))
   for _ in 0..=4 {
     expected = round.question.lamps(round.second).map(lamp => theme.lamp_color(lamp.color))
-    expect spots(drawn(round, size)).map(spot => spot.color) == expected
+    expect spots(drawn(round, size)).map(spot => spot.style.color) == expected
     round.advance(60)
   }
 }
@@ -66,7 +52,7 @@ test "her lights change on the screen at the second that they change at sea" {
   var round = Round.new(changing[each(0..5)])
   for second in 0..=240 {
     expected = round.question.lamps(second).map(lamp => theme.lamp_color(lamp.color))
-    expect spots(drawn(round, (80, 12))).map(spot => spot.color) == expected
+    expect spots(drawn(round, (80, 12))).map(spot => spot.style.color) == expected
     round.advance(1)
   }
 }
@@ -78,7 +64,7 @@ fn any_round() -> Round {
   round
 }
 
-fn spot_of(lamp: Lamp, round: Round, frame: Frame) -> Spot? {
+fn spot_of(lamp: Lamp, round: Round, frame: Frame) -> Cell? {
   spots(frame)[try round.question.lamps(round.second).find(lamp)]
 }
 
@@ -89,7 +75,7 @@ fn bow_to_our_right(round: Round) -> F64 {
 }
 
 // Expects that the first light is toward her bow from the second. End on, they may be in line.
-fn expect_leads(front: Spot, back: Spot, round: Round) {
+fn expect_leads(front: Cell, back: Cell, round: Round) {
   rightward = bow_to_our_right(round)
   lead = (front.column - back.column) * if rightward > 0.0 { 1 } else { -1 }
   expect lead >= if rightward.abs() > 0.3 { 1 } else { 0 }
@@ -210,11 +196,9 @@ test "our rail rises to a point at the bow" {
 
 test "no star is near enough to be taken for one of her lights" {
   frame = drawn(any_round(), (80, 12))
-  rows = frame.text().lines().map(row => row.char_list())
+  stars = cells_where(frame, char => char == '.')
   for spot in spots(frame) {
-    for row in rows {
-      for column, char in row { expect char != '.' or (column - spot.column).abs() > 5 }
-    }
+    expect stars.all(star => (star.column - spot.column).abs() > 5)
   }
 }
 
@@ -232,7 +216,7 @@ test "all through a run, exactly her visible lights are drawn, under her bearing
     aspect = reckoning.her_to_us(rest, elapsed).off_the_bow(rest.other)
     lamps = lights.visible(rest.other, turn(0, direction(nearest(aspect * 10.0))))
     found = spots(frame)
-    expect found.map(spot => spot.color) == lamps.map(lamp => theme.lamp_color(lamp.color))
+    expect found.map(spot => spot.style.color) == lamps.map(lamp => theme.lamp_color(lamp.color))
     if size != wide { continue }
 
     middle = F64(found.sum(spot => spot.column)) / F64(found.size)

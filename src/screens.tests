@@ -1,4 +1,5 @@
 // Reads what's on a screen, for other tests to use.
+import extra/tui { Frame, Style }
 
 // The words as one line, however they were wrapped, and without any scroll bar.
 pub fn flat(screen: Str) -> Text {
@@ -21,4 +22,22 @@ pub fn beside_replay(screen: Str) -> Text {
   rows = screen.lines()
     .filter_map(row => row.split_text("│").get(2) else row.cut_text("╯").1 else row.cut_text("╮").1)
   flat(rows.join(" "))
+}
+
+pub data Cell { column: Int, row: Int, char: Char, style: Style }
+
+// The cells that hold a wanted character, from the top down and then from left to right.
+pub fn cells_where(frame: Frame, is_wanted: fn(Char) -> Bool) -> List<Cell> {
+  var cells = List<Cell>()
+  for row, runs in frame.runs() {
+    var column = 0
+    for run in runs {
+      for char in run.text.chars {
+        if is_wanted(char) { cells.push(Cell { column, row, char, style: run.style }) }
+        column += 1
+      }
+    }
+  }
+
+  cells
 }
