@@ -1,5 +1,7 @@
+import ./app { App }
 import ./motion { Vector }
 import ./samples { vessel }
+import ./storage { Saved }
 import ./vessels { Class }
 
 // Places her so that, after ten minutes, she's `miles_north` of us. The wind is from the north.
@@ -96,6 +98,11 @@ fn drawing_ahead(heading: Int) -> Question? {
 
 test "a vessel that shows her type at 0:00, and only a stern light by 1:00, is thrown out" {
   expect drawing_ahead(each(58, 62)) is none
+}
+
+test "a watch doesn't open with a vessel whose type is gone in a fifth of a second" {
+  question = App.new(Saved {}, 2401).round.question
+  expect question.lamps(2) != [:stern] or question.lamps(0) == [:stern]
 }
 
 test "she's asked about if she shows her type until after 1:00, or never shows it" {

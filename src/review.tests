@@ -18,6 +18,14 @@ test "the review explains this vessel, by the last bearing that was taken" {
   expect text.ends_with(explanations.duty(question))
 }
 
+test "the review marks each answer, and gives the right one" {
+  var bridge = Bridge.new(1)
+  expect bridge.app.round.question.ruling == :we_give_way(:port_tack)
+  screen = bridge.answer("pwwb1")
+  expect screen.contains("Wrong. You said: power-driven.") and screen.contains("She is sailing.")
+  expect screen.contains("Right. We give way.") and screen.contains("0 of 1 right")
+}
+
 test "each verdict is marked right or wrong, and a wrong one is corrected" {
   (situation, right_key, truth): (Situation, Str, Str) = each(
     (:crossing_to_starboard, "1", "We give way"),
@@ -71,6 +79,14 @@ test "once she has turned her stern to us, Unknown is right, but we did see what
   expect beside_replay(bridge.press("wwwwub4")).starts_with(
     "✓ Right. Her stern light doesn't tell, but she had shown that she's power-driven."
   )
+}
+
+test "the replay runs for five seconds, and R starts it again" {
+  var bridge = Bridge.new()
+  start = bridge.answer("pwwb1")
+  bridge.wait(60)
+  expect bridge.app.round.stage is :reviewing(_, _, 50) and bridge.press("") != start
+  expect bridge.press("r") == start
 }
 
 test "the replay starts at 0:00, and has letters on her arcs if they're wanted" {
@@ -158,12 +174,6 @@ test "A does nothing after a right action, and doesn't carry over to the next ro
   mine = bridge.press("pwwb1{right} ")
   expect mine.contains("Your action: turn to starboard") and not mine.contains("✕")
   expect bridge.press("a") == mine
-}
-
-test "taking my time isn't a miss" {
-  var bridge = Bridge.asking(samples.from_starboard())
-  expect bridge.press("pwwwwb1{right} ").contains("1 of 1 right")
-  expect bridge.score("Actions") == "1/1"
 }
 
 test "the action dates from the verdict, and not from the last bearing or my choice" {

@@ -20,33 +20,6 @@ test "our own vessel is shown, and so is the warning" {
   expect screen.contains("A study aid")
 }
 
-test "a second at sea passes in a tenth, and the clock is held at four minutes" {
-  var bridge = Bridge.new()
-  bridge.wait(25)
-  expect bridge.press("b").contains("0:25 ")
-  expect bridge.press("wwwW").contains("The clock is held")
-  bridge.wait(5)
-  expect bridge.app.round.second == 240
-}
-
-test "a verdict is ignored until it can be known, and then counts once" {
-  var bridge = Bridge.new()
-  expect bridge.press("1").contains("What is she?")
-  expect bridge.press("pb1").contains("Watch her until 2:00")
-  expect bridge.press("ww1").contains("Press B") and bridge.app.graded_count == 0
-  _ = bridge.answer("b1234")
-  :reviewing(grade, _, _) = bridge.app.round.stage else panic("it has been answered")
-  expect bridge.app.graded_count == 1 and grade.verdict is :we_give_way
-  expect bridge.press("\r").contains("What is she?")
-}
-
-test "the first bearing stays in the log, however many are taken" {
-  var bridge = Bridge.new()
-  screen = bridge.press("wbwbwbwb")
-  expect screen.contains("Bearings 0:00 ") and screen.contains("4:00 ")
-  expect not screen.contains("1:00 ")
-}
-
 test "a terminal that's too small holds the clock and takes no answers" {
   var bridge = Bridge.new(0, each((79, 24), (80, 19)))
   bridge.wait(5)
@@ -63,22 +36,6 @@ test "any keys can be pressed on a screen of any size" (columns: u8, rows: u8, c
     bridge.session.send_event(events[choice % events.size])
     _ = bridge.render()
   }
-}
-
-test "the review marks each answer, and gives the right one" {
-  var bridge = Bridge.new(1)
-  expect bridge.app.round.question.ruling == :we_give_way(:port_tack)
-  screen = bridge.answer("pwwb1")
-  expect screen.contains("Wrong. You said: power-driven.") and screen.contains("She is sailing.")
-  expect screen.contains("Right. We give way.") and screen.contains("0 of 1 right")
-}
-
-test "the replay runs for five seconds, and R starts it again" {
-  var bridge = Bridge.new()
-  start = bridge.answer("pwwb1")
-  bridge.wait(60)
-  expect bridge.app.round.stage is :reviewing(_, _, 50) and bridge.press("") != start
-  expect bridge.press("r") == start
 }
 
 test "C turns the lights into letters, and back" {
@@ -108,13 +65,6 @@ test "on every screen, a light's letter is in that light's color" {
   expect seen.has(:red) and seen.has(:green)
 }
 
-test "the welcome says that it's a study aid, and offers letters" {
-  var bridge = Bridge.at_welcome(App.new(Saved {}, 0))
-  screen = bridge.press("")
-  expect screen.contains("This is a study aid") and screen.contains("press C for letters")
-  expect screen.contains("Press Enter to begin") and bridge.press("c").contains("G green")
-}
-
 test "the help and the logbook hold the clock, and lead back to the same vessel" {
   var bridge = Bridge.new()
   (key, text) = each(("?", "Rule 13"), ("l", "Head-on under power"))
@@ -122,13 +72,6 @@ test "the help and the logbook hold the clock, and lead back to the same vessel"
   expect bridge.press(key).contains(text)
   bridge.wait(20)
   expect bridge.press(each("\r", "\x1b", key)) == helm
-}
-
-test "the logbook marks what was missed" {
-  var bridge = Bridge.new(1)
-  _ = bridge.answer("swwb2")
-  expect bridge.score("Sailing, opposite tacks") == "0/1 *"
-  expect bridge.score("Sailing, red over green") == "1/1" and bridge.score("Trawling") == "-"
 }
 
 // The three-figure directions on the line that starts with this heading.

@@ -1,4 +1,4 @@
-// What the helm screen says in words, against dead reckoning.
+// The helm screen's keys and clock, and what it says in words, against dead reckoning.
 import ./bridge { Bridge, arrow_keys, left, right, up }
 import ./reckoning { us_to_her }
 import ./samples { sample }
@@ -56,6 +56,33 @@ test "every angle from the bow is put into words that lead back to it" {
     (off_the_bow, tolerance) = understand(words.whereabouts(offset))
     expect reckoning.toward(F64(offset) / 10.0).points_at(off_the_bow, tolerance)
   }
+}
+
+test "a second at sea passes in a tenth, and the clock is held at four minutes" {
+  var bridge = Bridge.new()
+  bridge.wait(25)
+  expect bridge.press("b").contains("0:25 ")
+  expect bridge.press("wwwW").contains("The clock is held")
+  bridge.wait(5)
+  expect bridge.app.round.second == 240
+}
+
+test "a verdict is ignored until it can be known, and then counts once" {
+  var bridge = Bridge.new()
+  expect bridge.press("1").contains("What is she?")
+  expect bridge.press("pb1").contains("Watch her until 2:00")
+  expect bridge.press("ww1").contains("Press B") and bridge.app.graded_count == 0
+  _ = bridge.answer("b1234")
+  :reviewing(grade, _, _) = bridge.app.round.stage else panic("it has been answered")
+  expect bridge.app.graded_count == 1 and grade.verdict is :we_give_way
+  expect bridge.press("\r").contains("What is she?")
+}
+
+test "the first bearing stays in the log, however many are taken" {
+  var bridge = Bridge.new()
+  screen = bridge.press("wbwbwbwb")
+  expect screen.contains("Bearings 0:00 ") and screen.contains("4:00 ")
+  expect not screen.contains("1:00 ")
 }
 
 test "the identification that's marked as chosen is the last one given" {
