@@ -70,8 +70,8 @@ pub fn Scene.as_sailed(passage: Passage) -> Scene {
   Scene {
     tracks: passage.tracks,
     bearings: [0, passage.tracks.action_second],
-    duration: F64(passage.last_second),
-    end: F64(passage.last_second),
+    duration: F64(passage.end_second),
+    end: F64(passage.end_second),
     has_cross: passage.is_collision(),
   }
 }

@@ -344,7 +344,7 @@ test "each vessel ends where she sailed to, on her new heading, and the caption 
   lamps =
     lights.visible(after.other, turn(0, direction(nearest(to_us.off_the_bow(after.other) * 10.0))))
   letters = lamps.map(lamp => lamp.color.letter).join(" ")
-  expect end.second() == passage.last_second
+  expect end.second() == passage.end_second
   expect end.bottom.ends_with("{to_us.miles().to_fixed(1)} miles  We see {letters}")
 }
 

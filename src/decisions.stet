@@ -5,8 +5,8 @@ import ./passages { Passage }
 import ./questions { Question, last_second, settling_time }
 import ./rules { Verdict }
 
-// In miles.
-const safe_distance = 0.25
+// How far off, in miles, a right action has to keep her.
+const min_sea_room = 0.25
 
 pub type Decision {
   pub readonly verdict: Verdict,
@@ -97,7 +97,7 @@ fn her_way_clear(question: Question, second: ActionSecond) -> Action? {
     offered(encounter.other, encounter.wind).has(action)
       and actions.is_right(:we_give_way, she_sees, action)
       and passages.tracks_after(encounter, second, :hold_on, action).closest_approach().miles
-        >= safe_distance
+        >= min_sea_room
   })
 }
 
@@ -119,7 +119,7 @@ fn are_lights_steady(question: Question) -> Bool {
 
 // A right action has to be safe. When we give way, a wrong one has to be seen to go wrong.
 fn deserves_its_mark(passage: Passage, verdict: Verdict, seen: Sidelights) -> Bool {
-  is_clear = passage.approach.miles >= safe_distance
+  is_clear = passage.approach.miles >= min_sea_room
   if actions.is_right(verdict, seen, passage.action) { return is_clear }
   verdict is not :we_give_way or not is_clear or passage.crosses_ahead()
 }

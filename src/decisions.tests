@@ -5,7 +5,7 @@ import ./situations { Situation }
 import ./vessels { Vessel }
 
 // Each choice, its mark and what comes of it.
-fn outcomes(question: Question, at: ActionSecond = 120) -> List<Text> {
+fn marked_choices(question: Question, at: ActionSecond = 120) -> List<Text> {
   decision = asked(question, at)
   decision.passages.map(passage => {
     mark = if decision.is_right(passage.action) { "right" } else { "wrong" }
@@ -24,33 +24,33 @@ fn her_heading(question: Question, at: ActionSecond = 120) -> Int {
 }
 
 test "with a red light to starboard, only starboard is right, though port passes as far off" {
-  expect outcomes(samples.from_starboard())
+  expect marked_choices(samples.from_starboard())
     == ["port wrong 0.61", "hold_on wrong collides", "starboard right 0.61"]
   expect her_heading(samples.from_starboard()) == 270
 }
 
 test "head-on, she turns to starboard too" {
-  expect outcomes(samples.from_ahead())
+  expect marked_choices(samples.from_ahead())
     == ["port wrong collides", "hold_on wrong 0.60", "starboard right 1.04"]
   expect her_heading(samples.from_ahead()) == 240
 }
 
 test "if she gives way, she turns and we hold on" {
-  expect outcomes(samples.from_port())
+  expect marked_choices(samples.from_port())
     == ["port wrong collides", "hold_on right 0.61", "starboard wrong 1.06"]
   expect her_heading(samples.from_port()) == 150
 }
 
 test "with a yacht's green light, port is right and starboard crosses ahead" {
-  expect outcomes(samples.yacht_from_port())
+  expect marked_choices(samples.yacht_from_port())
     == ["port right 0.51", "hold_on wrong collides", "starboard wrong 0.51"]
   expect asked(samples.yacht_from_port()).passages[2].crosses_ahead()
 }
 
 test "overtaking under sail, either turn is right, and so is the stop that replaces one" {
-  expect outcomes(samples.sailing_up_astern(90))
+  expect marked_choices(samples.sailing_up_astern(90))
     == ["port right 0.77", "hold_on wrong collides", "stop right 0.77"]
-  expect outcomes(samples.sailing_up_astern(105))[2] == "starboard right 0.77"
+  expect marked_choices(samples.sailing_up_astern(105))[2] == "starboard right 0.77"
 }
 
 test "nothing is asked if the right turn would pass too near, or there's no risk" {
@@ -72,12 +72,12 @@ test "nothing is asked if a sidelight comes or goes while we watch" {
 }
 
 test "the same actions are right later on, and pass nearer" {
-  expect outcomes(samples.from_starboard(), 205)[2] == "starboard right 0.48"
-  expect outcomes(samples.from_starboard(), 240)
+  expect marked_choices(samples.from_starboard(), 205)[2] == "starboard right 0.48"
+  expect marked_choices(samples.from_starboard(), 240)
     == ["port wrong 0.42", "hold_on wrong collides", "starboard right 0.42"]
-  expect outcomes(samples.from_ahead(), 180)
+  expect marked_choices(samples.from_ahead(), 180)
     == ["port wrong collides", "hold_on wrong 0.50", "starboard right 0.87"]
-  expect outcomes(samples.from_port(), 240)
+  expect marked_choices(samples.from_port(), 240)
     == ["port wrong collides", "hold_on right 0.42", "starboard wrong 0.73"]
   expect her_heading(samples.from_ahead(), 180) == 240
   expect her_heading(samples.from_port(), 240) == 150
@@ -85,14 +85,15 @@ test "the same actions are right later on, and pass nearer" {
 
 test "overtaking under sail, a stop or a turn at 3:00 gets no nearer, and the run ends at 5:00" {
   question = samples.sailing_up_astern(90)
-  expect outcomes(question, 180) == ["port right 0.70", "hold_on wrong collides", "stop right 0.70"]
+  expect marked_choices(question, 180)
+    == ["port right 0.70", "hold_on wrong collides", "stop right 0.70"]
   passage = asked(question, 180).passages[each(0, 2)]
-  expect passage.approach.second == 180.0 and passage.last_second == 300
+  expect passage.approach.second == 180.0 and passage.end_second == 300
 }
 
 test "nothing is asked once it's too late for the right turn to keep a quarter of a mile off" {
   question = samples.close_to_starboard()
-  expect outcomes(question, 219)[2] == "starboard right 0.25"
+  expect marked_choices(question, 219)[2] == "starboard right 0.25"
   for at in 120..=240 { expect (Decision.of(question, at) is none) == (at > 219) }
 }
 

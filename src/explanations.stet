@@ -146,7 +146,7 @@ pub fn reason_to_act(decision: Decision) -> Text {
 }
 
 // Says what came of the trainee's action.
-pub fn outcome(decision: Decision, passage: Passage) -> Text {
+pub fn what_came_of(decision: Decision, passage: Passage) -> Text {
   hers: Text = match passage.her_action {
     :port | :starboard => "She turned to {three_figures(passage.tracks.other.heading)}. "
     :stop => "She stopped. "

@@ -208,12 +208,12 @@ test "what came of an action is told, and Rule 15 is cited only between power-dr
   )
 
   decision = asked(question)
-  expect outcome(decision, decision.passages[choice]) == expected
+  expect what_came_of(decision, decision.passages[choice]) == expected
 }
 
 test "the time of the action is told to the second" {
   decision = asked(samples.from_starboard(), 205)
-  expect outcome(decision, decision.passages[2])
+  expect what_came_of(decision, decision.passages[2])
     == "With your action at 3:25, we passed 0.48 miles off. That's close: a clear pass is half a mile."
 }
 
@@ -222,7 +222,7 @@ test "we're said to have crossed ahead just when a wrong turn did, as we gave wa
   at: ActionSecond = each(120, 240)
   decision = Decision.of(question, at) else return
   for passage in decision.passages {
-    text = outcome(decision, passage)
+    text = what_came_of(decision, passage)
     has_crossed = question.ruling is :we_give_way(_)
       and passage.tracks.own.heading != question.encounter.own.heading
       and not decision.is_right(passage.action)
@@ -245,7 +245,7 @@ fn check_close_passes(decision: Decision) {
       (0.5, "half a mile")
     }
 
-    text = outcome(decision, passage)
+    text = what_came_of(decision, passage)
     shown = text.cut_text("we passed ").1.map(rest => numbers_in(rest)[0])
     if shown is some(miles) and miles < clear_miles {
       expect text.contains("miles off. That's close: a clear pass is {clear_pass}.")

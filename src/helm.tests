@@ -210,7 +210,7 @@ test "all through a run, exactly her visible lights are drawn, under her bearing
   rest = reckoning.from_second(question.encounter, at, passage.tracks.own, passage.tracks.other)
   size = each((80, 12), wide)
   for step in 0..=12 {
-    elapsed = (passage.last_second - at) * step / 12
+    elapsed = (passage.end_second - at) * step / 12
     var frame = Frame.new(size)
     draw_run(edit frame, passage, at + elapsed, :dots)
     aspect = reckoning.her_to_us(rest, elapsed).off_the_bow(rest.other)

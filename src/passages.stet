@@ -14,12 +14,13 @@ pub type Passage {
   pub readonly her_action: Action,
   pub readonly tracks: Tracks,
   pub readonly approach: Approach,
-  pub readonly last_second: Int,
+  // When the run that shows it ends.
+  pub readonly end_second: Int,
 }
   claim @tracks.own == @action.taken_by(@tracks.before.own)
   claim @tracks.other == @her_action.taken_by(@tracks.before.other)
   claim identical(@approach, @tracks.closest_approach())
-  claim @tracks.action_second <= @last_second <= 32 * 60
+  claim @tracks.action_second <= @end_second <= 32 * 60
 
 pub fn tracks_after(
   before: Encounter,
@@ -54,15 +55,15 @@ pub fn Passage.of(
   nearest_second = try approach.second.ceil().to_int(action_second, latest_approach)
 
   // It ends early at a collision, or before she goes out of the range of her lights.
-  var last_second = action_second
-  while last_second < nearest_second + time_after_approach {
+  var end_second = action_second
+  while end_second < nearest_second + time_after_approach {
     has_collided = approach.miles <= max_collision_distance
-      and (tracks.range(last_second) <= max_collision_distance or last_second == nearest_second)
-    if has_collided or tracks.range(last_second + 1) > max_range { break }
-    last_second += 1
+      and (tracks.range(end_second) <= max_collision_distance or end_second == nearest_second)
+    if has_collided or tracks.range(end_second + 1) > max_range { break }
+    end_second += 1
   }
 
-  Passage { action, her_action, tracks, approach, last_second }
+  Passage { action, her_action, tracks, approach, end_second }
 }
 
 pub fn Passage.is_collision(self) -> Bool { @approach.miles <= max_collision_distance }
@@ -71,7 +72,7 @@ pub fn Passage.is_collision(self) -> Bool { @approach.miles <= max_collision_dis
 pub fn Passage.crosses_ahead(self) -> Bool {
   her_bow = Vector.toward(@tracks.other.heading, 1.0)
   her_beam = Vector.toward(direction(@tracks.other.heading + 900), 1.0)
-  (first, last) = (@tracks.separation(@tracks.action_second), @tracks.separation(@last_second))
+  (first, last) = (@tracks.separation(@tracks.action_second), @tracks.separation(@end_second))
   (abeam_at_first, abeam_at_last) = (first.dot(her_beam), last.dot(her_beam))
   if abeam_at_first * abeam_at_last >= 0.0 { return false }
 

@@ -16,7 +16,7 @@ test "as we pass astern of her, her red light gives way to her stern light" {
   passage = sail(from_starboard(), :starboard)
   expect passage.lamps(380) == [:masthead, :port] and passage.lamps(390) == [:stern]
   expect not passage.crosses_ahead() and not passage.is_collision()
-  expect passage.approach.second.is_near(367.0, 0.5) and passage.last_second == 367 + 120
+  expect passage.approach.second.is_near(367.0, 0.5) and passage.end_second == 367 + 120
 }
 
 test "as we cross ahead of her, we see both sidelights and then her green" {
@@ -34,7 +34,7 @@ test "her lights change at the second that she turns" {
 
 test "a collision ends the run as the vessels come within 0.03 miles" {
   passage = sail(from_starboard(), :hold_on)
-  expect passage.is_collision() and passage.last_second == 500
+  expect passage.is_collision() and passage.end_second == 500
   expect passage.tracks.range(499) > 0.03 >= passage.tracks.range(500)
 }
 
@@ -43,13 +43,13 @@ test "a graze between two whole seconds is a collision too" {
   encounter = Encounter { own: vessel(0, 6), other: vessel(180, 6), wind: 0, start }
   passage = Passage.of(encounter, 120, :hold_on, :hold_on) else panic("they meet at 8:00")
   expect passage.tracks.range(each(480, 481)) > 0.03
-  expect passage.is_collision() and passage.last_second == 481
+  expect passage.is_collision() and passage.end_second == 481
 }
 
 test "the run ends early if she's 2 miles off" {
   // She's 1.743 miles off at 2:00, and then draws away at 9 knots.
   passage = sail(meet(vessel(0, 15), 0, 1.943, vessel(0, 9)), :stop)
-  expect passage.last_second == 222
+  expect passage.end_second == 222
   expect passage.tracks.range(222) <= 2.0 < passage.tracks.range(223)
 }
 
@@ -58,7 +58,7 @@ test "vessels that get no nearer are nearest as we act" {
   adrift = meet(vessel(0, 6, :yacht), 0, 1.0, vessel(90, 0, :disabled), 90)
   passage = sail(adrift, :stop, at: at)
   expect passage.approach.second == F64(at) and passage.approach.miles.is_near(miles, 1e-9)
-  expect passage.last_second == at + 120 and not passage.crosses_ahead()
+  expect passage.end_second == at + 120 and not passage.crosses_ahead()
 }
 
 test "any run agrees with dead reckoning" (
@@ -79,11 +79,11 @@ test "any run agrees with dead reckoning" (
   if passage.is_collision() and 0.03 < run.miles < 0.0303 { return }
   expect passage.is_collision() == (run.miles <= 0.03)
   expect passage.is_collision() or passage.approach.miles.is_near(run.miles, 0.0003)
-  expect 0 <= passage.last_second - run.last_second <= 1
+  expect 0 <= passage.end_second - run.end_second <= 1
 
   // If we start or end right on her course, rounding decides whether we cross it.
   is_on_her_course =
-    [at, passage.last_second].any(second => { passage.tracks.meeting(second).aspect().abs() <= 3 })
+    [at, passage.end_second].any(second => { passage.tracks.meeting(second).aspect().abs() <= 3 })
 
   expect is_on_her_course or passage.crosses_ahead() == run.crosses_ahead
 }

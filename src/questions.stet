@@ -5,7 +5,8 @@ import ./motion { Approach, Encounter }
 import ./rules { Meeting, Ruling }
 import ./vessels { Class, Kind, Vessel }
 
-// Times are in seconds at sea, from when her lights are first seen.
+// Times are in seconds at sea, from when her lights are first seen. The clock waits for a verdict
+// at the last.
 pub const last_second = 240
 pub type Second = Int where 0 <= it <= last_second
 
@@ -57,15 +58,15 @@ pub type Question {
     @approach.miles <= 0.03
   }
 
-// The ruling that this encounter has, if it makes a question at all. This is far quicker than
-// `Question.of`, which goes on to look at every second.
-pub fn ruling_if_fair(encounter: Encounter) -> Ruling? {
+// The ruling that this encounter will have if it turns out to be fair, or none if it plainly isn't.
+// This is far quicker than `Question.of`, which goes on to judge that at every second.
+pub fn provisional_ruling(encounter: Encounter) -> Ruling? {
   approach = try encounter.closest_approach()
   if not 0.0 < approach.second <= max_seconds_to_approach { return none }
 
   if approach.miles <= max_collision_distance {
     encounter.meeting(encounter.bearing(0)).ruling()
-  } else if approach.miles >= safe_distance(encounter.other) {
+  } else if approach.miles >= clear_pass(encounter.other).miles {
     :no_risk
   } else {
     none
@@ -77,7 +78,7 @@ pub fn Question.of(encounter: Encounter) -> Question? {
   claim if result is some(question) { identical(question.encounter, encounter) }
 
   approach = try encounter.closest_approach()
-  ruling = try ruling_if_fair(encounter)
+  ruling = try provisional_ruling(encounter)
 
   var bearings = List<Direction>()
   for second in 0..last_second + 1 {
@@ -127,10 +128,16 @@ pub fn Question.accepts(self, answer: Identity, second: Second) -> Bool {
   answer == @identity(0) or answer == @identity(second)
 }
 
+// How far off she has to pass for there to be no risk.
+pub table ClearPass | miles: F64 | title: Str {
+  usual             | 0.5        | "half a mile"
+  wide              | 1.0        | "a mile from a ship"
+}
+
 // Rule 7(d)(ii): there can be a risk although the bearing changes, at close range or with a very
 // large vessel.
-pub fn safe_distance(other: Vessel) -> F64 {
-  if other.class is :ship { 1.0 } else { 0.5 }
+pub fn clear_pass(other: Vessel) -> ClearPass {
+  if other.class is :ship { :wide } else { :usual }
 }
 
 fn identity(meeting: Meeting) -> Identity {

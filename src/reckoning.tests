@@ -70,7 +70,7 @@ pub fn from_second(encounter: Encounter, second: Int, own: Vessel, other: Vessel
 }
 
 // How a run went. Its seconds count from 0:00.
-pub data Run { miles: F64, nearest_second: Int, last_second: Int, crosses_ahead: Bool }
+pub data Run { miles: F64, nearest_second: Int, end_second: Int, crosses_ahead: Bool }
 
 // Sails a run a second at a time, with the vessels going on like this from `start`.
 pub fn run(encounter: Encounter, start: Int, own: Vessel, other: Vessel) -> Run {
@@ -86,7 +86,7 @@ pub fn run(encounter: Encounter, start: Int, own: Vessel, other: Vessel) -> Run 
     if earlier * aspect <= 0.0 and aspect.abs() < 90.0 { crosses_ahead = true }
   }
 
-  Run { miles, nearest_second: start + nearest_step, last_second: start + step, crosses_ahead }
+  Run { miles, nearest_second: start + nearest_step, end_second: start + step, crosses_ahead }
 }
 
 test "heading east, north is to port, and a north wind puts her on port tack" {

@@ -82,7 +82,7 @@ fn explanation_with_action(
     mine.action.title,
   )
   paragraph(explanations.reason_to_act(decision))
-  paragraph(explanations.outcome(decision, mine))
+  paragraph(explanations.what_came_of(decision, mine))
   if grade.outcome.is_action_right == false {
     line(
       offer("A", if shows_right_action { "replay your action" } else { "replay a right action" })

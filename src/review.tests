@@ -115,7 +115,7 @@ test "the whole explanation can be scrolled to on the smallest screen" {
 
 test "the third mark names the right action, says why, and says what came of mine" {
   (minutes, distance): (Int, Text) = each((2, "0.61 miles off."), (4, "0.42 miles off. {close}"))
-  (key, mark, outcome): (Str, Str, Text) = each(
+  (key, mark, told): (Str, Str, Text) = each(
     (right, "✓ Right.", "we passed {distance} A masthead"),
     (up, "✗ Wrong. You said: hold on. →", "we collided."),
     (left, "✗ Wrong. You said: turn to port. →", "we passed {distance} We crossed ahead"),
@@ -124,7 +124,7 @@ test "the third mark names the right action, says why, and says what came of min
   var bridge = Bridge.asking(samples.from_starboard(), large)
   expect beside_replay(bridge.press("p{"w".repeat(minutes)}b1{key} ")).contains(
     "We give way. {mark} Turn to starboard. We saw her red, so starboard is toward her stern. "
-      + "With your action at {minutes}:00, {outcome}"
+      + "With your action at {minutes}:00, {told}"
   )
 }
 
@@ -150,7 +150,7 @@ test "all three marks show on the smallest screen, even with wrong answers and a
   choice = each(0..3)
   text = beside_replay(bridge.press("{arrow_keys[choice]} "))
   expect text.count("✓ Right.") + text.count("✗ Wrong.") == 3
-  expect text.contains(explanations.outcome(decision, decision.passages[choice]))
+  expect text.contains(explanations.what_came_of(decision, decision.passages[choice]))
   expect text.contains("A replay") != decision.is_right(decision.passages[choice].action)
 }
 

@@ -95,7 +95,7 @@ pub fn make_question(situation: Situation, edit rng: Rng) -> Question {
   loop {
     own = random_vessel(ours, edit rng)
     encounter = propose(own, random_vessel(hers, edit rng), edit rng)
-    ruling = questions.ruling_if_fair(encounter) else continue
+    ruling = questions.provisional_ruling(encounter) else continue
     if classify(ruling, own.kind(), encounter.other.kind()) != situation { continue }
     if verdict is some(wanted) and ruling.verdict() != wanted { continue }
     question = Question.of(encounter) else continue

@@ -71,7 +71,7 @@ pub fn ask_for_action(edit app: App, given: Verdict, decision: Decision) {
 }
 
 pub fn show_run(edit app: App, passage: Passage, beats: Size) {
-  seconds = passage.last_second - passage.tracks.action_second
+  seconds = passage.end_second - passage.tracks.action_second
   pace = run_pace(seconds)
   second = passage.tracks.action_second + min(beats * pace, seconds)
   meeting = passage.tracks.meeting(second)
@@ -84,7 +84,7 @@ pub fn show_run(edit app: App, passage: Passage, beats: Size) {
     )
     report("Range", "{passage.tracks.range(second).to_fixed(2)} miles")
     report("Action", words.choice(passage))
-    has_collided = passage.is_collision() and second == passage.last_second
+    has_collided = passage.is_collision() and second == passage.end_second
     remark = if has_collided { "Collision!" } else { "Watch her lights." }
     ui.label(words.minutes_and_seconds(second).pad_end(9) + remark, style: theme.strong)
   })

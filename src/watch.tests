@@ -216,7 +216,7 @@ test "a run is seen to its end, and gives way to the review within ten seconds" 
   }
 
   remark = if passage.is_collision() { "Collision!" } else { "Watch her lights." }
-  expect after_heading(last, words.minutes_and_seconds(passage.last_second)) == remark
+  expect after_heading(last, words.minutes_and_seconds(passage.end_second)) == remark
 }
 
 test "a run of any length has a pace that shows it in ten seconds" {

@@ -64,14 +64,9 @@ pub fn how_near(passage: Passage) -> Text {
 
   // This goes by the figure as it's shown, so that 0.50 is never said to fall short of half a mile.
   miles = shown.to_float() else panic("it's a number")
-  if miles >= questions.safe_distance(passage.tracks.other) { return passed }
-  clear_pass = if passage.tracks.other.class is :ship {
-    "a mile from a ship"
-  } else {
-    "half a mile"
-  }
-
-  "{passed} That's close: a clear pass is {clear_pass}."
+  clear_pass = questions.clear_pass(passage.tracks.other)
+  if miles >= clear_pass.miles { return passed }
+  "{passed} That's close: a clear pass is {clear_pass.title}."
 }
 
 expect minutes_and_seconds(125) == "2:05"
