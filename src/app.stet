@@ -2,6 +2,7 @@
 import random { Rng }
 import ./actions { Action }
 import ./decisions { Decision }
+import ./mix
 import ./progress { Progress }
 import ./questions { Identity, Question, Sighting }
 import ./rounds { Grade, Round }
@@ -28,7 +29,7 @@ pub type App {
 
 pub fn App.new(take saved: Saved, seed: Int) -> App {
   var rng = random.new(seed)
-  round = Round.new(saved.progress.next_question(edit rng))
+  round = Round.new(mix.next_question(saved.progress, edit rng))
   App { round, saved, rng }
 }
 
@@ -153,5 +154,5 @@ pub fn App.next_round(edit self) {
   // Nothing carries over from the last vessel.
   claim @round.stage is :watching and @round.identification is none and @round.bearings == [0]
 
-  @round = Round.new(@saved.progress.next_question(edit @rng))
+  @round = Round.new(mix.next_question(@saved.progress, edit @rng))
 }

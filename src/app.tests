@@ -1,6 +1,6 @@
+import ./samples { record }
 import ./situations { Situation }
 import ./trainee
-import ./progress { Record, Tally }
 
 // Plays the round, and gets the verdict wrong if it's in the situation to `fluff`.
 fn play(edit app: App, fluff: Situation) {
@@ -25,7 +25,7 @@ test "a situation that keeps being missed comes back more often in the same watc
 
 test "a watch opens with what was missed on earlier ones more often" {
   var saved = Saved {}
-  saved.progress.situations[:overtaken] = Record { tally: Tally { missed: 2 }, owed: 4 }
+  saved.progress.situations[:overtaken] = record(missed: 2, owed: 4)
 
   // By chance alone it would be 11 of them, and by its weight it's about 42.
   openings = List.filled_by(200, seed => Situation.of(App.new(saved, seed).round.question))

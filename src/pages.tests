@@ -1,7 +1,8 @@
 import ./app { App }
 import ./bridge { Bridge, scroll_to_end }
 import ./compass { Offset }
-import ./progress { Outcome, Record, Tally }
+import ./progress { Outcome, Tally }
+import ./samples { record }
 import ./screens { flat }
 import ./storage { Saved }
 import ./vessels { Class, Vessel }
@@ -99,9 +100,9 @@ test "the logbook files a misread vessel under her own lights" {
 
 test "the logbook's scores are in two columns" {
   var saved = Saved {}
-  record = Record { tally: Tally { right: 2, missed: 1 }, owed: 2 }
-  for situation in Situation.all { saved.progress.situations[situation] = record }
-  for class in Class.all { saved.progress.classes[class] = record }
+  missed = record(right: 2, missed: 1, owed: 2)
+  for situation in Situation.all { saved.progress.situations[situation] = missed }
+  for class in Class.all { saved.progress.classes[class] = missed }
 
   var bridge = Bridge.new(saved: saved)
   logbook = bridge.press("l")

@@ -1,7 +1,6 @@
-// How the trainee has done so far, which decides what they meet next.
+// How the trainee has done so far, and the weights that mix.stet draws by.
 import json { Json }
-import random { Rng }
-import ./questions { Question, Sighting, sightings }
+import ./questions { Sighting }
 import ./situations { Situation }
 import ./vessels { Class }
 
@@ -220,24 +219,5 @@ spec fn has_marked_action(before: Progress, after: Progress, outcome: Outcome) -
       } else {
         before.wrong_actions.has(situation)
       }
-  }
-}
-
-pub fn Progress.next_question(self, edit rng: Rng) -> Question {
-  weights = Situation.all.map(situation => F64(@situation_weight(situation)))
-  situation = Situation.all[rng.weighted(weights) else panic("the weights are positive")]
-  @question_about(situation, edit rng)
-}
-
-fn Progress.question_about(self, situation: Situation, edit rng: Rng) -> Question {
-  heaviest =
-    sightings.map(sighting => @sighting_weight(sighting)).max() else panic("there are lights")
-
-  // What she shows isn't known until a question is made, so the lights' weight is its chance of
-  // being kept.
-  loop {
-    question = situations.make_question(situation, edit rng)
-    weight = @sighting_weight(question.sighting())
-    if weight == heaviest or rng.below(heaviest) < weight { return question }
   }
 }

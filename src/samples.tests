@@ -1,15 +1,17 @@
-// Questions for other tests to use.
+// Questions, and pieces of progress, for other tests to use.
 import random
 import ./compass { direction }
 import ./decisions { Decision }
+import ./mix
 import ./motion { ActionSecond, Encounter, Vector }
+import ./progress { Outcome, Progress, Record, Tally }
 import ./questions { Question }
 import ./situations { Situation }
 import ./vessels { Class, Vessel }
 
 pub fn sample(situation: Situation, seed: Int = 0) -> Question {
   var rng = random.new(seed)
-  situations.make_question(situation, edit rng)
+  mix.question_about(situation, Progress {}, edit rng)
 }
 
 // The samples from the first few seeds.
@@ -59,3 +61,17 @@ pub fn sailing_up_astern(wind: Int) -> Question {
 
 // The right turn passes a quarter of a mile off at 3:39, and nearer after that.
 pub fn close_to_starboard() -> Question { meet(vessel(0, 8), 45, 1.19, vessel(270, 8)) }
+
+// A round with no action, in which both answers were right or both wrong.
+pub fn outcome(situation: Situation, class: Class, is_right: Bool) -> Outcome {
+  Outcome {
+    situation,
+    sighting: :class(class),
+    is_identity_right: is_right,
+    is_verdict_right: is_right,
+  }
+}
+
+pub fn record(right: Size = 0, missed: Size = 0, owed: Int = 0) -> Record {
+  Record { tally: Tally { right, missed }, owed }
+}

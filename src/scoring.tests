@@ -2,9 +2,9 @@
 import json
 import ./app { App }
 import ./bridge { Bridge, left, right, up }
-import ./progress { Outcome, Record, Tally }
+import ./progress { Outcome }
 import ./questions { Question }
-import ./samples { sample, sample_where }
+import ./samples { record, sample, sample_where }
 import ./situations { Situation }
 import ./storage { Saved }
 
@@ -27,7 +27,7 @@ test "Unknown for a lone stern light doesn't put right a miss on her other light
   question = sample_where(situation, made => made.lamps(240) == [:stern])
   class = question.encounter.other.class
   var saved = Saved {}
-  saved.progress.classes[class] = Record { tally: Tally { missed: 1 }, owed: 2 }
+  saved.progress.classes[class] = record(missed: 1, owed: 2)
 
   var bridge = Bridge.new(saved: saved)
   for _ in 0..2 { play(edit bridge, question, "wwwwub{verdict_key}") }

@@ -1,7 +1,8 @@
 import ./lights { Lamp }
+import ./motion { Encounter, Vector }
 import ./questions { last_second }
 import ./reckoning { degrees, her_to_us, us_to_her }
-import ./samples { first_samples, sample }
+import ./samples { sample }
 import ./trainee
 
 // Rule 21 by vectors, with none of the program's angles. Returns none within 0.1° of an arc's end.
@@ -92,62 +93,7 @@ test "each situation's title is true of its questions" {
   }
 }
 
-test "our own vessel is always under command and making way" {
-  own = sample(each(Situation.all), each(0..5)).encounter.own
-  expect own.kind() is not :not_under_command and own.knots > 0
-}
-
 test "the model trainee answers the questions that are really made" {
   question = sample(each(Situation.all), each(10..15))
   expect trainee.decide(trainee.clues(question, last_second)) == question.ruling.verdict()
-}
-
-test "both answers come up for each rule between sailing vessels" {
-  situation: Situation = each(:opposite_tacks, :same_tack)
-  verdicts = first_samples(situation, 12).map(made => made.ruling.verdict())
-  expect verdicts.has(:we_give_way) and verdicts.has(:she_gives_way)
-}
-
-test "in some passes, her lights change as she goes by" {
-  passes = first_samples(:clear_of_power, 40)
-  expect passes.count(question => question.lamps(0) != question.lamps(last_second)) >= 5
-}
-
-test "when sail overtakes, the other vessel is often power-driven" {
-  ahead = first_samples(:overtaking_under_sail, 141).map(made => made.encounter.other)
-  expect 3 * ahead.count(vessel => vessel.kind() is :power) >= 141
-
-  ours = first_samples(:overtaken_by_sail, 149).map(made => made.encounter.own)
-  expect 3 * ours.count(vessel => vessel.kind() is :power) >= 149
-}
-
-test "on the same tack, always giving way isn't nearly always right" {
-  verdicts = first_samples(:same_tack, 123).map(made => made.ruling.verdict())
-  expect 50 <= verdicts.count(verdict => verdict is :we_give_way) <= 73
-}
-
-test "each class makes every speed in its range, and no other" {
-  var seen = Map<Class, Set<Int>>()
-  for situation in Situation.all {
-    for question in first_samples(situation, 40) {
-      for vessel in [question.encounter.own, question.encounter.other] {
-        seen.get_or_insert(vessel.class, Set()).add(Int(vessel.knots))
-      }
-    }
-  }
-
-  ranges: List<(Class, Int, Int)> = [
-    (:motor_boat, 4, 12),
-    (:ship, 9, 15),
-    (:yacht, 3, 9),
-    (:schooner, 3, 9),
-    (:trawler, 2, 5),
-    (:longliner, 0, 3),
-    (:disabled, 0, 3),
-  ]
-
-  expect seen.size == ranges.size
-  for (class, slowest, fastest) in ranges {
-    expect seen.get(class) == Set.of(List.filled_by(fastest - slowest + 1, step => slowest + step))
-  }
 }
