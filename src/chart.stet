@@ -5,8 +5,9 @@ import ./lights { Lamp }
 import ./motion { Tracks, Vector }
 import ./passages { Passage }
 import ./plots { Plot, Point, nearest }
-import ./questions { Second, settling_time }
+import ./questions { Second }
 import ./rounds { Round }
+import ./rules { Meeting }
 import ./theme { Marks }
 import ./vessels { Vessel }
 import ./words
@@ -25,39 +26,13 @@ const her_track = theme.on_night(:rgb(255, 200, 90))
 // What's replayed. The vessels move for `duration` seconds, and their tracks go on until `end`.
 pub type Scene { tracks: Tracks, bearings: List<Second>, duration: F64, end: F64, has_cross: Bool }
 
-// Text on the chart, and the places where it may go, best first.
-data Symbol { text: Text, style: Style, places: List<Point> }
-
-data Projection { center: Vector, middle: Point, dots_per_mile: F64 }
-
-fn Projection.point(self, position: Vector) -> Point {
-  offset = position.minus(@center).times(@dots_per_mile)
-  Point { x: @middle.x + offset.east, y: @middle.y - offset.north }
-}
-
-fn fit(positions: [Vector], frame: Frame) -> Projection {
-  var low = positions[0], high = positions[0]
-  for position in positions {
-    low = Vector { east: min(low.east, position.east), north: min(low.north, position.north) }
-    high = Vector { east: max(high.east, position.east), north: max(high.north, position.north) }
-  }
-
-  (width, height) = (F64(frame.columns * 2), F64(frame.rows * 4))
-  span = high.minus(low)
-  Projection {
-    center: low.plus(high).times(0.5),
-    middle: Point { x: width / 2.0, y: height / 2.0 },
-    dots_per_mile: min((width - border) / span.east, (height - border - 8.0) / span.north),
-  }
-}
-
 // A pass plays until she's past. A collision course stops short, with the vessels still apart.
 pub fn Scene.holding_on(round: Round) -> Scene {
   question = round.question
   share = if question.ruling is :no_risk { 1.3 } else { 0.5 }
   duration = max(question.approach.second * share, F64(round.last_bearing()))
   Scene {
-    tracks: passages.tracks_after(question.encounter, settling_time, :hold_on, :hold_on),
+    tracks: Tracks.straight(question.encounter),
     bearings: round.shown_bearings(),
     duration,
     end: max(duration, question.approach.second),
@@ -78,52 +53,102 @@ pub fn Scene.as_sailed(passage: Passage) -> Scene {
 
 // `part` runs from 0 at the start of the replay to 1 at its end.
 pub fn draw(edit frame: Frame, scene: Scene, part: F64, marks: Marks) {
-  tracks = scene.tracks
-  now = scene.duration * part
-  bend = min(F64(tracks.action_second), scene.end)
-  seconds = [0.0, min(now, bend), now, max(now, bend), scene.end]
-  ours = seconds.map(second => tracks.own_position(second))
-  hers = seconds.map(second => tracks.other_position(second))
-  projection = fit(ours + hers, frame)
-  (us, her) = (projection.point(ours[2]), projection.point(hers[2]))
-
-  var plot = Plot.new()
-  for second in scene.bearings {
-    if F64(second) > now { continue }
-    from = projection.point(tracks.own_position(F64(second)))
-    plot.line(from, projection.point(tracks.other_position(F64(second))), theme.faint, 2.0)
-  }
-
-  meeting = tracks.meeting(nearest(now))
-  have_we_turned = tracks.own.heading != tracks.before.own.heading
-  has_she_turned = tracks.other.heading != tracks.before.other.heading
-  plot_track(edit plot, ours.map(place => projection.point(place)), have_we_turned, our_track)
-  plot_track(edit plot, hers.map(place => projection.point(place)), has_she_turned, her_track)
-  plot_arcs(edit plot, meeting.other, her)
-  plot.paint(edit frame)
-
-  // What matters most has the first choice of place.
-  var symbols: List<Symbol> = [
-    marker(meeting.other, [her], her_track),
-    marker(meeting.own, along(us, compass.reciprocal(meeting.bearing)), our_track),
-  ]
-  if scene.has_cross {
-    places = along(projection.point(ours[4]), tracks.own.heading)
-    symbols.push(Symbol { text: "✕", style: theme.strong, places })
-  }
-
-  symbols += [name("HER", her, us, her_track), name("US", us, her, our_track)]
-  if marks is :letters { symbols += arc_letters(meeting.other, her) }
-  put_apart(edit frame, symbols)
-  put_captions(edit frame, tracks, nearest(now))
+  layout = lay_out(scene, scene.duration * part, fit(scene, frame))
+  plot_lines(scene, layout).paint(edit frame)
+  put_apart(edit frame, choose_symbols(scene, layout, marks))
+  put_captions(edit frame, scene.tracks, nearest(layout.second))
 }
 
-// The track is solid up to where she is, and dotted from there on. Each part has a point where it
-// may bend. A straight track is drawn without them, so that its dots are evenly spaced.
-fn plot_track(edit plot: Plot, points: [Point], has_bend: Bool, style: Style) {
-  step = if has_bend { 1 } else { 2 }
-  for from in 2..4 by step { plot.line(points[from], points[from + step], style, 4.0) }
-  for from in 0..2 by step { plot.line(points[from], points[from + step], style) }
+data Projection { center: Vector, middle: Point, dots_per_mile: F64 }
+
+fn Projection.point(self, position: Vector) -> Point {
+  offset = position.minus(@center).times(@dots_per_mile)
+  Point { x: @middle.x + offset.east, y: @middle.y - offset.north }
+}
+
+// A track can only bend at the action, so all of it fits if that point and its two ends do.
+fn fit(scene: Scene, frame: Frame) -> Projection {
+  tracks = scene.tracks
+  var low = tracks.own_position(0.0), high = low
+  for second in [0.0, min(F64(tracks.action_second), scene.end), scene.end] {
+    for position in [tracks.own_position(second), tracks.other_position(second)] {
+      low = Vector { east: min(low.east, position.east), north: min(low.north, position.north) }
+      high = Vector { east: max(high.east, position.east), north: max(high.north, position.north) }
+    }
+  }
+
+  (width, height) = (F64(frame.columns * 2), F64(frame.rows * 4))
+  span = high.minus(low)
+  Projection {
+    center: low.plus(high).times(0.5),
+    middle: Point { x: width / 2.0, y: height / 2.0 },
+    dots_per_mile: min((width - border) / span.east, (height - border - 8.0) / span.north),
+  }
+}
+
+// A vessel's track on the chart. If she turns, it bends either astern of her or ahead.
+data Track { start: Point, bend_astern: Point?, now: Point, bend_ahead: Point?, end: Point }
+
+// Where things are on the chart at one second of the replay.
+data Layout { second: F64, meeting: Meeting, projection: Projection, ours: Track, hers: Track }
+
+fn lay_out(scene: Scene, second: F64, projection: Projection) -> Layout {
+  tracks = scene.tracks
+  do_we_turn = tracks.own.heading != tracks.before.own.heading
+  does_she_turn = tracks.other.heading != tracks.before.other.heading
+  Layout {
+    second,
+    meeting: tracks.meeting(nearest(second)),
+    projection,
+    ours: lay_track(scene, second, do_we_turn, at => projection.point(tracks.own_position(at))),
+    hers: lay_track(
+      scene,
+      second,
+      does_she_turn,
+      at => projection.point(tracks.other_position(at)),
+    ),
+  }
+}
+
+// A straight track is given no bend, so that its dots are evenly spaced.
+fn lay_track(scene: Scene, second: F64, does_turn: Bool, point_at: fn(F64) -> Point) -> Track {
+  action_second = F64(scene.tracks.action_second)
+  bend: Point? = if does_turn { point_at(action_second) } else { none }
+  has_acted = second >= action_second
+  Track {
+    start: point_at(0.0),
+    bend_astern: if has_acted { bend } else { none },
+    now: point_at(second),
+    bend_ahead: if has_acted { none } else { bend },
+    end: point_at(scene.end),
+  }
+}
+
+// Where two lines share a cell, it takes the color of the later one.
+fn plot_lines(scene: Scene, layout: Layout) -> Plot {
+  var plot = Plot.new()
+  for second in scene.bearings {
+    if F64(second) > layout.second { continue }
+    from = layout.projection.point(scene.tracks.own_position(F64(second)))
+    to = layout.projection.point(scene.tracks.other_position(F64(second)))
+    plot.line(from, to, theme.faint, spacing: 2.0)
+  }
+
+  plot_track(edit plot, layout.ours, our_track)
+  plot_track(edit plot, layout.hers, her_track)
+  plot_arcs(edit plot, layout.meeting.other, layout.hers.now)
+  plot
+}
+
+// The track is solid up to where she is, and dotted from there on.
+fn plot_track(edit plot: Plot, track: Track, style: Style) {
+  plot_leg(edit plot, track.start, track.bend_astern, track.now, style, spacing: 1.0)
+  plot_leg(edit plot, track.now, track.bend_ahead, track.end, style, spacing: 4.0)
+}
+
+fn plot_leg(edit plot: Plot, from: Point, bend: Point?, to: Point, style: Style, spacing: F64) {
+  if bend is some(corner) { plot.line(from, corner, style, spacing) }
+  plot.line(bend else from, to, style, spacing)
 }
 
 fn around(center: Point, toward: Direction, dots: F64) -> Point {
@@ -141,6 +166,26 @@ fn plot_arcs(edit plot: Plot, vessel: Vessel, center: Point) {
       }
     }
   }
+}
+
+// Text on the chart, and the places where it may go, best first.
+data Symbol { text: Text, style: Style, places: List<Point> }
+
+// What matters most comes first, and so has the first choice of place.
+fn choose_symbols(scene: Scene, layout: Layout, marks: Marks) -> List<Symbol> {
+  (meeting, us, her) = (layout.meeting, layout.ours.now, layout.hers.now)
+  var symbols: List<Symbol> = [
+    marker(meeting.other, [her], her_track),
+    marker(meeting.own, along(us, compass.reciprocal(meeting.bearing)), our_track),
+  ]
+  if scene.has_cross {
+    places = along(layout.ours.end, scene.tracks.own.heading)
+    symbols.push(Symbol { text: "✕", style: theme.strong, places })
+  }
+
+  symbols += [name("HER", her, us, her_track), name("US", us, her, our_track)]
+  if marks is :letters { symbols += arc_letters(meeting.other, her) }
+  symbols
 }
 
 // A point, and then the next few beyond it in this direction.

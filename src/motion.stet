@@ -76,6 +76,12 @@ pub fn Encounter.closest_approach(self) -> Approach? {
   Approach { second, miles: @separation(second).length() }
 }
 
+// Both vessels hold on. Tracks always have a time for the action, and since nothing changes then,
+// any time would do.
+pub fn Tracks.straight(encounter: Encounter) -> Tracks {
+  Tracks { before: encounter, action_second: 120, own: encounter.own, other: encounter.other }
+}
+
 // The rest of the tracks as an encounter of its own, whose clock and origin start afresh.
 pub fn Tracks.after(self) -> Encounter {
   Encounter { ..@before, own: @own, other: @other, start: @before.separation(F64(@action_second)) }
