@@ -5,7 +5,7 @@ import tasks
 import unix { FakeTerminal }
 import extra/tui
 import ./bridge { Bridge, right, up }
-import ./screens { lights_in_view }
+import ./screens { beside_replay, flat, lights_in_view }
 import ./situations { Situation }
 import ./rounds
 import ./decisions
@@ -153,6 +153,52 @@ test "--seed chooses the encounters" {
 
   asked = Situation.of(App.new(Saved {}, seed).round.question)
   expect storage.load().progress.situations.keys() == [asked]
+}
+
+test "the first round in README.md goes as it says, whatever progress has been saved" {
+  run_as_written()
+  saved = `{"progress":{"situations":[["head_on",{"right":0,"missed":2,"owed":4}]]}}`
+  write_progress(saved)
+  io.make_folders("empty")
+  Env.vars["XDG_STATE_HOME"] = "/here/empty"
+  Env.arguments = ["--seed", "42"]
+  steps = [
+    (
+      each("\r", "\rc"),
+      "We are POWER-DRIVEN, heading 291° at 10 kn, wind from 055° "
+        + "Bearings 0:00 337° 46° on the starboard bow",
+    ),
+    ("pwwwwb", "Bearings 0:00 337° 4:00 336° 45° on the starboard bow"),
+    (
+      "1",
+      "Verdict We give way, as you said. Action ← Port to 231° ↑ Hold on → Starboard to 351° "
+        + "4:00 What do you do? Don't cross ahead of her. The clock is held for you.",
+    ),
+    (
+      right,
+      "✓ Right. She is power-driven. ✓ Right. We give way. ✓ Right. Turn to starboard. "
+        + "We saw her red, so starboard is toward her stern. "
+        + "With your action at 4:00, we passed 0.28 miles off. "
+        + "That's close: a clear pass is half a mile.",
+    ),
+    ("l", "Crossing, she's to starboard 1/1"),
+  ]
+
+  // The reader takes ten seconds over each step.
+  for index, (keys, _) in steps { Stdin.after(1s + 10s * index, keys) }
+  Stdin.after(1m, "q")
+  (exit_code, _) = tasks.all(
+    () => main(),
+    () => {
+      for (keys, told) in steps {
+        _ = tasks.sleep(10s)
+        screen = screen_now()
+        expect (if keys == right { beside_replay(screen) } else { flat(screen) }).contains(told)
+      }
+    },
+  )
+
+  expect exit_code == 0 and Fs.files[progress_file] == saved
 }
 
 test "the watch goes on with a warning if there's no folder for progress" {
