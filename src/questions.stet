@@ -49,7 +49,7 @@ pub type Question {
     is_fair(@encounter.meeting(@bearings[second]), @bearings[0], second, @ruling)
   }
   claim every second in 0..@bearings.size { @bearings[second] == @encounter.bearing(second) }
-  // The figures below are from NOTES.md, so that changing one of the constants breaks a claim.
+  // The figures below are from README.md, so that changing one of the constants breaks a claim.
   claim every second in 0..=240 { 0.25 <= @encounter.range(second) <= 2.0 }
   claim identical(@encounter.closest_approach(), some(@approach)) and @approach.second > 0.0
   claim if @ruling is :no_risk {
@@ -202,8 +202,8 @@ pub fn shows_her_tack(meeting: Meeting) -> Bool {
   aspect.abs() >= margin and 300 <= turn(middle_heading, meeting.wind).abs() <= 1150
 }
 
-// The lemmas below give the margins in the figures of NOTES.md. `Question`'s own claim calls
-// `is_fair`, and so would still hold if that were loosened.
+// The lemmas below give the margins in the figures of README.md and NOTES.md. `Question`'s own
+// claim calls `is_fair`, and so would still hold if that were loosened.
 
 // As the log shows them, in whole degrees, a steady bearing can't be taken for one that's moving.
 pub proof fn bearings_are_steady_or_clearly_moving(question: Question, second: Second) {
