@@ -122,6 +122,8 @@ pub fn Progress.situation_weight(self, situation: Situation) -> Int {
 }
 
 pub fn Progress.sighting_weight(self, sighting: Sighting) -> Int {
+  claim 1 <= result <= 9
+
   @of_sighting(sighting).base_weight()
 }
 
