@@ -56,14 +56,13 @@ pub fn draw(edit frame: Frame, scene: Scene, part: F64, marks: Marks) {
   layout = lay_out(scene, scene.duration * part, fit(scene, frame))
   plot_lines(scene, layout).paint(edit frame)
   put_apart(edit frame, choose_symbols(scene, layout, marks))
-  put_captions(edit frame, scene.tracks, nearest(layout.second))
+  put_captions(edit frame, scene.tracks, layout)
 }
 
 data Projection { center: Vector, middle: Point, dots_per_mile: F64 }
 
 fn Projection.point(self, position: Vector) -> Point {
-  offset = position.minus(@center).times(@dots_per_mile)
-  Point { x: @middle.x + offset.east, y: @middle.y - offset.north }
+  moved(@middle, position.minus(@center).times(@dots_per_mile))
 }
 
 // A track can only bend at the action, so all of it fits if that point and its two ends do.
@@ -152,17 +151,25 @@ fn plot_leg(edit plot: Plot, from: Point, bend: Point?, to: Point, style: Style,
 }
 
 fn around(center: Point, toward: Direction, dots: F64) -> Point {
-  offset = Vector.toward(toward, dots)
-  Point { x: center.x + offset.east, y: center.y - offset.north }
+  moved(center, Vector.toward(toward, dots))
 }
+
+fn moved(point: Point, dots: Vector) -> Point {
+  Point { x: point.x + dots.east, y: point.y - dots.north }
+}
+
+// A dot for every 5° around her, and how far it is from her.
+const ring: List<(Direction, Vector)> = List.filled_by(72, step => {
+  toward = direction(step * 50)
+  (toward, Vector.toward(toward, arc_radius))
+})
 
 // Rings her with the arcs of her sidelights and her stern light.
 fn plot_arcs(edit plot: Plot, vessel: Vessel, center: Point) {
-  for step in 0..72 {
-    toward = direction(step * 50)
+  for (toward, offset) in ring {
     for lamp in deck_lamps {
       if lights.shows(vessel, lamp, turn(vessel.heading, toward)) {
-        plot.dot(around(center, toward, arc_radius), theme.lamp_style(lamp.color))
+        plot.dot(moved(center, offset), theme.lamp_style(lamp.color))
       }
     }
   }
@@ -244,8 +251,8 @@ fn cells_under(text: Str, middle: Point) -> List<(Int, Int)> {
   List.filled_by(width, index => (column - width / 2 + index, row))
 }
 
-fn put_captions(edit frame: Frame, tracks: Tracks, second: Int) {
-  meeting = tracks.meeting(second)
+fn put_captions(edit frame: Frame, tracks: Tracks, layout: Layout) {
+  (meeting, second) = (layout.meeting, nearest(layout.second))
   wind = "Wind {arrow(compass.reciprocal(meeting.wind))} from {three_figures(meeting.wind)}"
   frame.put(0, 0, "North ↑  {wind}", theme.muted)
 
